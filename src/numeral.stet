@@ -20,6 +20,8 @@ pub fn Numeral.value(self) -> Fraction {
     else panic("a power of ten isn't zero")
 }
 
+pub fn Numeral.hundredths(self) -> Numeral { Numeral { digits: @digits, places: @places + 2 } }
+
 // Counts this number in units of the given decimal place, so that 12.5 is 12500 at three places.
 pub fn Numeral.units(self, places: Size) -> Integer {
   proved require places >= @places

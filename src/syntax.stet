@@ -1,0 +1,87 @@
+// The parts that contracts and lots are both made of: lines, names, numbers and units.
+import scan { Scanner }
+import unicode
+import ./numeral { Numeral }
+import ./problem { Mistake, Problem, Rejected }
+import ./quantity { Quantity, percent }
+
+const name_bytes = ascii_set_where(c => c is 'a'..='z' | 'A'..='Z' | '0'..='9' | '_')
+
+// A comma belongs to the number, so that "12,500" is refused as a whole and never read as 12.
+const number_bytes = ascii_set("0123456789.,")
+
+const keywords: List<Text> = [
+  "and", "deduct", "max", "min", "of", "result", "round", "weight", "when",
+]
+
+// Calls `read_line` with each line that has more than a comment, and with its number. It has to
+// consume the whole line. A mistake doesn't stop the later lines from being read.
+pub fn read_lines(text: Str, read_line: fn(edit Scanner, Int) fails Mistake) {
+  var problems = List<Problem>()
+  for index, line in text.trim_prefix("\u{feff}").lines() {
+    var input = scan.new(line, scan.Comments { line: "#" })
+    if input.skip_to_token() is none { continue }
+    {
+      read_line(edit input, index + 1)
+      if input.skip_to_token() is not none { fail expected("the end of the line", edit input) }
+    } catch mistake {
+      problems.push(Problem { line: index + 1, message: mistake.message })
+    }
+  }
+
+  if not problems.is_empty() { fail Rejected { problems } }
+}
+
+// Returns the mistake of finding something else where `wanted` should be.
+pub fn expected(wanted: Str, edit input: Scanner) -> Mistake {
+  _ = input.skip_to_token()
+  found = if input.rest.words().first() is some(word) { "'{word}'" } else { "the end of the line" }
+  Mistake { message: "expected {wanted}, but found {found}" }
+}
+
+pub fn eat_keyword(edit input: Scanner, keyword: Str) -> Bool {
+  input.eat_keyword(keyword, name_bytes)
+}
+
+pub fn read_symbol(edit input: Scanner, symbol: Str) {
+  if not input.eat_token(symbol) { fail expected("'{symbol}'", edit input) }
+}
+
+pub fn is_at_number(edit input: Scanner) -> Bool {
+  input.skip_to_token() is some(byte) and byte.is_digit()
+}
+
+// `wanted` describes the name, for the message if there's none.
+pub fn read_name(edit input: Scanner, wanted: Str) -> Text {
+  var ahead = input
+  name = ahead.eat_word(name_bytes)
+  is_name = name.get(0) is some(first) and first.is_letter() and not keywords.has(name)
+  if not is_name { fail expected(wanted, edit input) }
+  input = ahead
+  name
+}
+
+pub fn read_number(edit input: Scanner) -> Numeral {
+  var ahead = input
+  number = Numeral.parse(ahead.eat_word(number_bytes))
+    else fail expected("a number such as 12 or 0.5", edit input)
+  input = ahead
+  number
+}
+
+// A unit is %, or a word such as kg or ml/100g.
+pub fn read_unit(edit input: Scanner) -> Text {
+  if input.eat_token(percent) { return percent }
+  var ahead = input
+  unit = ahead.eat_chars_while(c => unicode.is_letter(c) or c.is_digit() or c == '/')
+  is_unit =
+    unit.chars.first() is some(first) and unicode.is_letter(first) and not keywords.has(unit)
+  if not is_unit { fail expected("a unit such as kg, % or ml/100g", edit input) }
+  input = ahead
+  unit
+}
+
+pub fn read_quantity(edit input: Scanner) -> Quantity {
+  number = read_number(edit input)
+  Quantity { number, unit: read_unit(edit input) }
+}
