@@ -7,8 +7,7 @@ import ./quantity { Quantity, percent }
 
 const name_bytes = ascii_set_where(c => c is 'a'..='z' | 'A'..='Z' | '0'..='9' | '_')
 
-// A comma belongs to the number, so that "12,500" is refused as a whole and never read as 12.
-const number_bytes = ascii_set("0123456789.,")
+const number_bytes = ascii_set("0123456789.")
 
 const keywords: List<Text> = [
   "and", "deduct", "max", "min", "of", "result", "round", "weight", "when",
@@ -63,10 +62,16 @@ pub fn read_name(edit input: Scanner, wanted: Str) -> Text {
 
 pub fn read_number(edit input: Scanner) -> Numeral {
   var ahead = input
-  number = Numeral.parse(ahead.eat_word(number_bytes))
-    else fail expected("a number such as 12 or 0.5", edit input)
-  input = ahead
-  number
+  parsed = Numeral.parse(ahead.eat_word(number_bytes))
+
+  // "12,500" and "1,5" are refused as a whole, and never read as two numbers.
+  has_comma = ahead.rest.bytes is [',', next, ..] and next.is_digit()
+  if parsed is some(number) and not has_comma {
+    input = ahead
+    return number
+  }
+
+  fail expected("a number such as 12 or 0.5", edit input)
 }
 
 // A unit is %, or a word such as kg or ml/100g.

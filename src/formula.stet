@@ -1,0 +1,128 @@
+// The formula for a deduction's rate, such as `(moisture - 12%) / (100% - 12%)`.
+import scan { Scanner }
+import ./fraction { Fraction }
+import ./problem { Mistake }
+import ./quantity { Quantity, percent }
+import ./syntax
+
+pub type Operator = add | subtract | multiply | divide | least | greatest
+
+// A number's unit is % or empty.
+pub type Term = number(Quantity) | lab_result(Text) | apply(Operator)
+
+// The terms are in postfix order, so a formula of any length is evaluated without recursion.
+pub type Formula { pub readonly terms: List<Term> }
+
+pub type Undefined = missing_result(Text) | division_by_zero
+
+const max_nesting = 200
+
+pub fn read(edit input: Scanner) -> Formula {
+  var terms = List<Term>()
+  read_sum(edit input, edit terms) catch TooDeep(_) {
+    fail Mistake { message: "parentheses are nested more than {max_nesting} deep" }
+  }
+
+  Formula { terms }
+}
+
+fn read_sum(edit input: Scanner, edit terms: List<Term>) {
+  max_depth max_nesting + 1
+
+  read_product(edit input, edit terms)
+  loop {
+    operator: Operator = if input.eat_token("+") {
+      :add
+    } else if input.eat_token("-") {
+      :subtract
+    } else {
+      return
+    }
+
+    read_product(edit input, edit terms)
+    terms.push(:apply(operator))
+  }
+}
+
+fn read_product(edit input: Scanner, edit terms: List<Term>) {
+  read_operand(edit input, edit terms)
+  loop {
+    operator: Operator = if input.eat_token("*") {
+      :multiply
+    } else if input.eat_token("/") {
+      :divide
+    } else {
+      return
+    }
+
+    read_operand(edit input, edit terms)
+    terms.push(:apply(operator))
+  }
+}
+
+fn read_operand(edit input: Scanner, edit terms: List<Term>) {
+  if input.eat_token("(") {
+    read_sum(edit input, edit terms)
+    syntax.read_symbol(edit input, ")")
+  } else if syntax.eat_keyword(edit input, "min") {
+    read_call(edit input, edit terms, :least)
+  } else if syntax.eat_keyword(edit input, "max") {
+    read_call(edit input, edit terms, :greatest)
+  } else if syntax.is_at_number(edit input) {
+    number = syntax.read_number(edit input)
+    terms.push(:number(Quantity {
+      number,
+      unit: if input.eat_token(percent) { percent } else { "" },
+    }))
+  } else {
+    terms.push(:lab_result(syntax.read_name(edit input, "a number, a lab result or '('")))
+  }
+}
+
+fn read_call(edit input: Scanner, edit terms: List<Term>, operator: Operator) {
+  syntax.read_symbol(edit input, "(")
+  read_sum(edit input, edit terms)
+  syntax.read_symbol(edit input, ",")
+  read_sum(edit input, edit terms)
+  syntax.read_symbol(edit input, ")")
+  terms.push(:apply(operator))
+}
+
+pub fn Formula.result_names(self) -> List<Text> {
+  @terms.filter_map(term => if term is :lab_result(name) { some(name) } else { none })
+}
+
+pub fn Formula.evaluate(self, results: Map<Text, Quantity>) -> Fraction {
+  var stack = List<Fraction>()
+  for term in @terms {
+    match term {
+      :number(number) => stack.push(number.value())
+      :lab_result(name) => {
+        measured = results.get(name) else fail Undefined.missing_result(name)
+        stack.push(measured.value())
+      }
+      :apply(operator) => {
+        right = pop_operand(edit stack)
+        left = pop_operand(edit stack)
+        stack.push(operator.apply(left, right) else fail Undefined.division_by_zero)
+      }
+    }
+  }
+
+  pop_operand(edit stack)
+}
+
+fn pop_operand<T>(edit stack: List<T>) -> T {
+  stack.pop() else panic("`read` puts each operator after its operands")
+}
+
+fn Operator.apply(self, left: Fraction, right: Fraction) -> Fraction? {
+  match self {
+    :add => left.plus(right)
+    :subtract => left.minus(right)
+    :multiply => left.times(right)
+    :divide => left.divided_by(right)
+    :least => if left.compare(right) <= 0 { left } else { right }
+    :greatest => if left.compare(right) >= 0 { left } else { right }
+  }
+}
