@@ -42,6 +42,10 @@ pub fn eat_keyword(edit input: Scanner, keyword: Str) -> Bool {
   input.eat_keyword(keyword, name_bytes)
 }
 
+pub fn read_keyword(edit input: Scanner, keyword: Str) {
+  if not eat_keyword(edit input, keyword) { fail expected("'{keyword}'", edit input) }
+}
+
 pub fn read_symbol(edit input: Scanner, symbol: Str) {
   if not input.eat_token(symbol) { fail expected("'{symbol}'", edit input) }
 }
