@@ -1,0 +1,118 @@
+// The checks that a contract has to pass whatever the lot.
+import ./contract { Contract, Deduction, Definition, Meaning, Remainder }
+import ./lot { delivered_name }
+import ./problem { Mistake, Problem, Rejected }
+
+pub const payable_name = "payable"
+
+// Only `check` makes one of these, so a contract can't be settled unchecked.
+pub type CheckedContract { pub readonly contract: Contract }
+
+table Kind   | noun: Str {
+  lab_result | "a lab result"
+  deduction  | "a deduction"
+  weight     | "a weight"
+}
+
+fn kind_of(meaning: Meaning) -> Kind {
+  match meaning {
+    :lab_result(_) => :lab_result
+    :deduction(_) => :deduction
+    :weight(_) => :weight
+  }
+}
+
+// The names as they're seen from the definition at index `at`.
+type Scope { definitions: [Definition], first_index: read Map<Text, Int>, at: Int }
+
+// Reports the first mistake in each definition that has one.
+pub fn check(take contract: Contract) -> CheckedContract {
+  var first_index = Map<Text, Int>(), problems = List<Problem>()
+  for at, definition in contract.definitions { _ = first_index.get_or_insert(definition.name, at) }
+  for at, definition in contract.definitions {
+    scope = Scope { definitions: contract.definitions, first_index, at }
+    scope.check_definition(definition) catch mistake {
+      problems.push(Problem { line: definition.line, message: mistake.message })
+    }
+  }
+
+  if not problems.is_empty() { fail Rejected { problems } }
+
+  CheckedContract { contract }
+}
+
+fn Scope.check_definition(self, definition: Definition) {
+  name = definition.name
+  if name == delivered_name or name == payable_name {
+    fail Mistake { message: "'{name}' is built in, and can't be defined" }
+  }
+
+  first = @first_index[name]
+  if first != @at {
+    fail Mistake { message: "'{name}' is already defined on line {@definitions[first].line}" }
+  }
+
+  match definition.meaning {
+    :lab_result(_) => {}
+    :deduction(deduction) => @check_deduction(deduction)
+    :weight(remainder) => @check_remainder(remainder)
+  }
+}
+
+fn Scope.check_deduction(self, deduction: Deduction) {
+  @check_weight("the basis '{deduction.basis}'", deduction.basis)
+  for name in deduction.rate.result_names() { _ = @unit_of(name) }
+  for condition in deduction.conditions {
+    name = condition.result_name
+    unit = @unit_of(name)
+    if condition.threshold.unit != unit {
+      fail Mistake {
+        message: "'{name}' is in {unit}, but is compared with {condition.threshold.text()}",
+      }
+    }
+  }
+}
+
+fn Scope.check_remainder(self, remainder: Remainder) {
+  @check_weight("'{remainder.start}'", remainder.start)
+  for name in remainder.less { _ = @find("'{name}'", name, :deduction) }
+}
+
+fn Scope.check_weight(self, subject: Str, name: Str) {
+  if name != delivered_name { _ = @find(subject, name, :weight) }
+}
+
+fn Scope.unit_of(self, name: Str) -> Text {
+  :lab_result(unit) =
+    @definitions[@find("'{name}'", name, :lab_result)].meaning else panic("`find` checked the kind")
+  unit
+}
+
+// Returns the index of the definition of `name`, which has to be above this one and of the wanted
+// kind. A message calls it `subject`.
+fn Scope.find(self, subject: Str, name: Str, wanted: Kind) -> Int {
+  index = @first_index.get(name)
+    else fail Mistake { message: "{subject} {why_undefined(name, wanted)}" }
+
+  found = @definitions[index]
+  kind = kind_of(found.meaning)
+  if kind != wanted {
+    fail Mistake { message: "{subject} is {kind.noun}, not {wanted.noun}" }
+  }
+
+  if index == @at {
+    fail Mistake { message: "{subject} is defined in terms of itself" }
+  }
+
+  if index > @at {
+    fail Mistake { message: "{subject} is defined later, on line {found.line}" }
+  }
+
+  index
+}
+
+fn why_undefined(name: Str, wanted: Kind) -> Text {
+  if name == delivered_name { return "is a weight, not {wanted.noun}" }
+  if name == payable_name { return "isn't known until every deduction is made" }
+  "isn't defined"
+}

@@ -1,0 +1,70 @@
+// The lines that a test adds begin at line 5.
+fn problems_in(lines: [Str]) -> List<Text> {
+  start =
+    "round to 1 kg up\nresult wet in %\nresult oil in ml\ndeduct a = 1% of delivered when wet > 1%"
+  _ = check(contract.parse("{start}\n{lines.join("\n")}")) catch rejected {
+    return rejected.problems.map(found => found.describe("c"))
+  }
+
+  []
+}
+
+fn deduct_from(basis: Str) -> Text { "deduct b = 1% of {basis} when wet > 1%" }
+
+test "a basis is the delivered weight or one defined above" {
+  expect problems_in(["weight net = delivered - a", deduct_from(each("net", "delivered"))]) == []
+}
+
+test "any other basis is rejected" {
+  expect problems_in([deduct_from("net")]) == ["c:5: the basis 'net' isn't defined"]
+  expect problems_in([deduct_from("Delivered")]) == ["c:5: the basis 'Delivered' isn't defined"]
+  expect problems_in([deduct_from("net"), "weight net = delivered - a"])
+    == ["c:5: the basis 'net' is defined later, on line 6"]
+  expect problems_in([deduct_from("a")]) == ["c:5: the basis 'a' is a deduction, not a weight"]
+  expect problems_in([deduct_from("wet")]) == ["c:5: the basis 'wet' is a lab result, not a weight"]
+  expect problems_in([deduct_from("payable")])
+    == ["c:5: the basis 'payable' isn't known until every deduction is made"]
+}
+
+test "a weight is made from a weight and deductions above it" {
+  expect problems_in([
+    "weight u = u - a",
+    "weight v = delivered - b",
+    "weight w = delivered - delivered",
+    "weight x = a",
+    deduct_from("v"),
+  ])
+    == [
+      "c:5: 'u' is defined in terms of itself",
+      "c:6: 'b' is defined later, on line 9",
+      "c:7: 'delivered' is a weight, not a deduction",
+      "c:8: 'a' is a deduction, not a weight",
+    ]
+}
+
+test "a rate and a condition name only lab results, so no second weight can slip in" {
+  expect problems_in([
+    "weight net = delivered - a",
+    "deduct b = net / 100 of delivered when wet > 1%",
+    "deduct c = 1% of net when ash > 1%",
+    "deduct d = 1% of net when wet > 1% and oil < 2%",
+  ])
+    == [
+      "c:6: 'net' is a weight, not a lab result",
+      "c:7: 'ash' isn't defined",
+      "c:8: 'oil' is in ml, but is compared with 2%",
+    ]
+}
+
+test "a name has one meaning" {
+  expect problems_in([
+    "weight a = delivered",
+    "weight delivered = delivered",
+    "result payable in %",
+  ])
+    == [
+      "c:5: 'a' is already defined on line 4",
+      "c:6: 'delivered' is built in, and can't be defined",
+      "c:7: 'payable' is built in, and can't be defined",
+    ]
+}
