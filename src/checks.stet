@@ -2,6 +2,7 @@
 import ./contract { Contract, Deduction, Definition, Meaning, Remainder }
 import ./lot { delivered_name }
 import ./problem { Mistake, Problem, Rejected }
+import ./quantity { percent }
 
 pub const payable_name = "payable"
 
@@ -61,7 +62,15 @@ fn Scope.check_definition(self, definition: Definition) {
 
 fn Scope.check_deduction(self, deduction: Deduction) {
   @check_weight("the basis '{deduction.basis}'", deduction.basis)
-  for name in deduction.rate.result_names() { _ = @unit_of(name) }
+  var percentages = Set<Text>()
+  for name in deduction.rate.result_names() {
+    if @unit_of(name) == percent { percentages.add(name) }
+  }
+
+  if deduction.rate.mixes_scales(percentages) {
+    fail Mistake { message: "the rate mixes a percentage with a plain number: is a % missing?" }
+  }
+
   for condition in deduction.conditions {
     name = condition.result_name
     unit = @unit_of(name)
@@ -75,7 +84,25 @@ fn Scope.check_deduction(self, deduction: Deduction) {
 
 fn Scope.check_remainder(self, remainder: Remainder) {
   @check_weight("'{remainder.start}'", remainder.start)
-  for name in remainder.less { _ = @find("'{name}'", name, :deduction) }
+  var subtracted = Set<Text>()
+  for name in remainder.less {
+    _ = @find("'{name}'", name, :deduction)
+    if subtracted.has(name) { fail Mistake { message: "'{name}' is subtracted twice" } }
+    subtracted.add(name)
+  }
+
+  // Goes back through the weights that this one is made from. Their own mistakes are reported on
+  // their own lines, and may include a cycle, so this only ever moves up the contract.
+  var start: Str = remainder.start, below = @at
+  while @first_index.get(start) is some(index) and index < below {
+    :weight(earlier) = @definitions[index].meaning else return
+    if earlier.less.first_where(name => subtracted.has(name)) is some(name) {
+      fail Mistake { message: "'{name}' was already subtracted to make '{start}'" }
+    }
+
+    start = earlier.start
+    below = index
+  }
 }
 
 fn Scope.check_weight(self, subject: Str, name: Str) {

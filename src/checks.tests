@@ -68,3 +68,34 @@ test "a name has one meaning" {
       "c:7: 'payable' is built in, and can't be defined",
     ]
 }
+
+test "no deduction comes off a weight twice" {
+  expect problems_in([
+    "weight u = delivered - a - a",
+    "weight v = delivered - a",
+    "weight w = v",
+    "weight x = w - a",
+    "weight y = delivered - a",
+  ]) == ["c:5: 'a' is subtracted twice", "c:8: 'a' was already subtracted to make 'v'"]
+}
+
+test "a cycle of weights is reported once" {
+  expect problems_in(["weight u = v", "weight v = u", "weight w = v"])
+    == ["c:5: 'v' is defined later, on line 6"]
+}
+
+fn problems_in_rate(rate: Str) -> List<Text> {
+  problems_in(["deduct b = {rate} of delivered when wet > 1%"])
+}
+
+test "a forgotten percent sign is caught" {
+  rate =
+    each("wet - 12", "1% / (100 - wet)", "min((2 - oil) * 1%, 5)", "max(5, wet / 2)", "oil - 2%")
+  expect problems_in_rate(rate)
+    == ["c:5: the rate mixes a percentage with a plain number: is a % missing?"]
+}
+
+test "a ratio may meet a percentage or a plain number" {
+  rate = each("min(wet / 88%, 5%)", "1 - 88% / (100% - wet)", "oil / 100 + 1%", "(2 - oil) * 1%")
+  expect problems_in_rate(rate) == []
+}

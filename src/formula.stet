@@ -92,6 +92,40 @@ pub fn Formula.result_names(self) -> List<Text> {
   @terms.filter_map(term => if term is :lab_result(name) { some(name) } else { none })
 }
 
+// How a part of a formula reads to a person. `a / 100` may well be meant as either.
+type Scale = percentage | plain | either
+
+// Whether a percentage is added to or compared with a plain number. `100 - moisture` and
+// `min(moisture, 5)` have values, but almost surely not the ones that their author meant.
+// `percentages` names the lab results that are in %.
+pub fn Formula.mixes_scales(self, percentages: Set<Text>) -> Bool {
+  var stack = List<Scale>()
+  for term in @terms {
+    match term {
+      :number(number) => stack.push(if number.unit == percent { :percentage } else { :plain })
+      :lab_result(name) => stack.push(if percentages.has(name) { :percentage } else { :plain })
+      :apply(operator) => {
+        right = pop_operand(edit stack)
+        left = pop_operand(edit stack)
+        stack.push(combined_scale(operator, left, right) else return true)
+      }
+    }
+  }
+
+  false
+}
+
+// Returns none if the scales clash.
+table combined_scale(operator: Operator, left: Scale, right: Scale) -> Scale? {
+  :multiply or :divide | :percentage | :plain      => :percentage
+  :multiply            | :plain      | :percentage => :percentage
+  :multiply or :divide | _           | _           => :either
+  _                    | :percentage | :plain      => none
+  _                    | :plain      | :percentage => none
+  _                    | :either     | _           => right
+  _                    | _           | _           => left
+}
+
 pub fn Formula.evaluate(self, results: Map<Text, Quantity>) -> Fraction {
   var stack = List<Fraction>()
   for term in @terms {
