@@ -1,0 +1,42 @@
+const terms = """
+  round to 1 kg up
+  result stones in %
+  result wet in %
+  result oil in ml
+  result unused in ppm
+  deduct cleaning = stones of delivered when stones > 1%
+  weight cleaned = delivered - cleaning
+  deduct drying = 1% of cleaned when wet > 12%
+  weight dried = cleaned - drying
+  deduct weak = 1% / oil of dried when wet > 50%
+  deduct damp = 1% of delivered when wet > 20%
+  """
+
+fn problems_with(lot_lines: [Str]) -> List<Text> {
+  problems(contract.parse(terms), lot.parse(lot_lines.join("\n"))).map(found => found.describe("c"))
+}
+
+test "results that no clause names may be missing or extra" {
+  expect problems_with(["delivered = 9 kg", "stones = 0%", "wet = 0%", "oil = 2 ml", "ash = 1%"])
+    == []
+}
+
+test "a missing result rejects every basis that depends on it, even under a threshold that's met" {
+  expect problems_with(["delivered = 9 kg", "wet = 0%", "oil = 2 ml"]) == [
+    "c:6: deduction 'cleaning' needs the lab result 'stones', which the lot doesn't give",
+    "c:8: the basis 'cleaned' depends on the missing lab result 'stones'",
+    "c:10: the basis 'dried' depends on the missing lab result 'stones'",
+  ]
+}
+
+test "a result is needed even if only the rate of an idle clause names it" {
+  expect problems_with(["delivered = 9 kg", "stones = 0%", "wet = 0%"])
+    == ["c:10: deduction 'weak' needs the lab result 'oil', which the lot doesn't give"]
+}
+
+test "the lot has to use the contract's units" {
+  expect problems_with(["delivered = 9 t", "stones = 0%", "wet = 0%", "oil = 2%"]) == [
+    "c: weights are in kg, but the lot's delivered weight is 9 t",
+    "c:4: 'oil' is in ml, but the lot gives 2%",
+  ]
+}
