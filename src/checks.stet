@@ -7,7 +7,8 @@ import ./quantity { percent }
 pub const payable_name = "payable"
 
 // Only `check` makes one of these, so a contract can't be settled unchecked.
-pub type CheckedContract { pub readonly contract: Contract }
+// `index` gives the position of each name's definition.
+pub type CheckedContract { pub readonly contract: Contract, pub readonly index: Map<Text, Int> }
 
 table Kind   | noun: Str {
   lab_result | "a lab result"
@@ -39,7 +40,7 @@ pub fn check(take contract: Contract) -> CheckedContract {
 
   if not problems.is_empty() { fail Rejected { problems } }
 
-  CheckedContract { contract }
+  CheckedContract { contract, index: first_index }
 }
 
 fn Scope.check_definition(self, definition: Definition) {
