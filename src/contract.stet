@@ -32,11 +32,11 @@ pub data Remainder { start: Text, less: List<Text> }
 pub data Condition { result_name: Text, comparison: Comparison, threshold: Quantity }
 
 // The longer symbols come first, since they're tried in this order.
-pub table Comparison | symbol: Str {
-  at_least           | ">="
-  at_most            | "<="
-  above              | ">"
-  below              | "<"
+pub table Comparison | symbol: Str | words: Str {
+  at_least           | ">="        | "at least"
+  at_most            | "<="        | "at most"
+  above              | ">"         | "above"
+  below              | "<"         | "below"
 }
 
 pub fn parse(text: Str) -> Contract {

@@ -4,13 +4,17 @@ import io
 import system
 import ./checks { CheckedContract }
 import ./contract
+import ./lot { Lot }
 import ./problem { Rejected }
+import ./settlement
+import ./statement
 
 // Works out a spice lot's payable weight from a contract's clauses and the lot's lab results.
 data Options { command: Command }
 
 type Command =
-  | check(contract: cli.File)  // check a contract, without a lot
+  | settle(contract: cli.File, lot: cli.File)  // print a lot's deductions and payable weight
+  | check(contract: cli.File)                  // check a contract, without a lot
 
 Options is cli.Cli { command as "COMMAND" }
 
@@ -29,8 +33,24 @@ fn load_contract(file: cli.File) -> CheckedContract {
   checks.check(contract.parse(text)) catch rejected { fail rejection(file, rejected) }
 }
 
+fn load_lot(file: cli.File) -> Lot {
+  text = read_text(file)
+  lot.parse(text) catch rejected { fail rejection(file, rejected) }
+}
+
+fn settle(contract_file: cli.File, lot_file: cli.File) -> Text {
+  checked = load_contract(contract_file)
+  measured = load_lot(lot_file)
+  settled = settlement.settle(checked, measured) catch rejected {
+    fail rejection(contract_file, rejected)
+  }
+
+  statement.format(checked.contract, measured, settled)
+}
+
 fn run(command: Command) {
   output = match command {
+    :settle(contract_file, lot_file) => settle(contract_file, lot_file)
     :check(contract_file) => {
       _ = load_contract(contract_file)
       "The contract is valid.\n"

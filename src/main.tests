@@ -2,13 +2,77 @@
 import server/scenarios { CommandResult, run_command, start_command, write_file }
 
 const pepper_contract: [u8] = embed "../examples/pepper.contract"
+const pepper_lot: [u8] = embed "../examples/pepper.lot"
 
 fn with_tool(scene: fn()) {
-  scenarios.run(main, autostart: false, files: [("contract", pepper_contract)], scene)
+  scenarios.run(
+    main,
+    autostart: false,
+    files: [("contract", pepper_contract), ("lot", pepper_lot)],
+    scene,
+  )
 }
 
 fn rejected(lines: [Str]) -> CommandResult {
   CommandResult { exit_code: 1, stderr: lines.join("\n") + "\n" }
+}
+
+test "the example lot is settled" with scenarios {
+  expected = """
+                    deducted kg  weight kg
+    delivered                     12500.00
+    cleaning             137.50             1.1% of delivered, as foreign_matter 2.1% is above 1%
+    cleaned                       12362.50  delivered - cleaning
+    drying               210.72             about 1.7045% of cleaned, as moisture 13.5% is above 12%
+    dried                         12151.78  cleaned - drying
+    low_oil                0.00             none of dried, as volatile_oil 2.4 ml/100g is not below 2.0 ml/100g
+    total deducted       348.22
+    payable                       12151.78
+
+    Each deduction is rounded to a multiple of 0.01 kg, to the nearest, with halves going up.
+
+    """
+  with_tool(() => {
+    expect run_command("settle contract lot") == CommandResult { stdout: expected }
+  })
+}
+
+test "a clause's conditions are all shown if they hold, and otherwise the first that doesn't"
+    with scenarios {
+  with_tool(() => {
+    write_file(
+      "bands",
+      """
+        round to 1 kg down
+        result moisture in %
+        deduct a = 10% of delivered when moisture >= 12% and moisture <= 14%
+        deduct b = 10% of delivered when moisture > 12% and moisture < 13%
+        """,
+    )
+    output = run_command("settle bands lot").stdout
+    expect output.contains(
+      " 10% of delivered, as moisture 13.5% is at least 12% and moisture 13.5% is at most 14%\n"
+    )
+    expect output.contains(" none of delivered, as moisture 13.5% is not below 13%\n")
+  })
+}
+
+test "a lot with a missing result gets no figures at all" with scenarios {
+  with_tool(() => {
+    write_file("lot", "delivered = 100 kg\nforeign_matter = 2%\nvolatile_oil = 3 ml/100g")
+    expect run_command("settle contract lot") == rejected([
+      "contract:11: deduction 'drying' needs the lab result 'moisture', which the lot doesn't give",
+      "contract:14: the basis 'dried' depends on the missing lab result 'moisture'",
+    ])
+  })
+}
+
+test "a mistake in a lot names the lot's file, and can't control the terminal" with scenarios {
+  with_tool(() => {
+    write_file("lot", "delivered = 100 kg\nmoisture = \u{1b}[2J")
+    expect run_command("settle contract lot")
+      == rejected([`lot:2: expected a number such as 12 or 0.5, but found '\x1b[2J'`])
+  })
 }
 
 test "a contract can be checked without a lot" with scenarios {
@@ -36,7 +100,7 @@ test "a wrong command line or an unreadable file exits with 2" with scenarios {
   with_tool(() => {
     expect run_command("check x")
       == CommandResult { exit_code: 2, stderr: "allowance: \"x\": no such file or folder\n" }
-    expect run_command("check").exit_code == 2
+    expect run_command("settle contract").exit_code == 2
     expect run_command("--help").stdout.contains("usage")
   })
 }

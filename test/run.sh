@@ -23,6 +23,9 @@ examples=$(dirname "$0")/../examples
 expect_exit 0 "$PROGRAM" check "$examples/pepper.contract"
 expect_text out 'The contract is valid.'
 
+expect_exit 0 "$PROGRAM" settle "$examples/pepper.contract" "$examples/pepper.lot"
+grep -qx 'payable  *12151.78' out
+
 sed 's/ of cleaned//' "$examples/pepper.contract" > no-basis
 expect_exit 1 "$PROGRAM" check no-basis
 expect_text err "no-basis:11: deduction 'drying' states no basis"
