@@ -1,11 +1,26 @@
 // Whether a lot gives all that a contract needs, in the units that the contract expects.
-import ./contract { Contract, Deduction, Remainder }
+import ./contract { Contract, Deduction, Definition, Remainder }
 import ./lot { Lot }
 import ./problem { Problem }
+
+pub spec fn has_every_result(lot: Lot, definitions: [Definition]) -> Bool {
+  every definition in definitions {
+    if definition.meaning is :deduction(deduction) { has_results_for(lot, deduction) }
+  }
+}
+
+spec fn has_results_for(lot: Lot, deduction: Deduction) -> Bool {
+  (every condition in deduction.conditions { lot.results.has(condition.result_name) })
+    and every term in deduction.rate.terms {
+      if term is :lab_result(name) { lot.results.has(name) }
+    }
+}
 
 // Each problem points to a line of the contract. A missing result is reported at each deduction
 // that names it, and at each one whose basis it leaves unknown.
 pub fn problems(contract: Contract, lot: Lot) -> List<Problem> {
+  claim if result.is_empty() { has_every_result(lot, contract.definitions) }
+
   var found = List<Problem>()
   unit = contract.rounding.unit
   if lot.delivered.unit != unit {
@@ -46,20 +61,35 @@ fn check_deduction(
   lot: Lot,
   edit blockers: Map<Text, Text>,
 ) -> List<Text> {
+  claim if result.is_empty() { has_results_for(lot, deduction) }
+
   var messages = List<Text>()
   if blockers.get(deduction.basis) is some(blocker) {
     messages.push("the basis '{deduction.basis}' depends on the missing lab result '{blocker}'")
     blockers[name] = blocker
   }
 
-  tested = deduction.conditions.map(condition => condition.result_name)
-  for needed in Set.of(tested + deduction.rate.result_names()) {
-    if lot.results.has(needed) { continue }
+  for needed in missing_results(deduction, lot) {
     messages.push("deduction '{name}' needs the lab result '{needed}', which the lot doesn't give")
     blockers[name] = needed
   }
 
   messages
+}
+
+fn missing_results(deduction: Deduction, lot: Lot) -> List<Text> {
+  claim if result.is_empty() { has_results_for(lot, deduction) }
+
+  var missing = List<Text>()
+  for condition in deduction.conditions {
+    if not lot.results.has(condition.result_name) { missing.push_unique(condition.result_name) }
+  }
+
+  for term in deduction.rate.terms {
+    if term is :lab_result(name) and not lot.results.has(name) { missing.push_unique(name) }
+  }
+
+  missing
 }
 
 fn blocker_of(remainder: Remainder, blockers: Map<Text, Text>) -> Text? {

@@ -9,6 +9,29 @@ pub const payable_name = "payable"
 // Only `check` makes one of these, so a contract can't be settled unchecked.
 // `index` gives the position of each name's definition.
 pub type CheckedContract { pub readonly contract: Contract, pub readonly index: Map<Text, Int> }
+  claim is_index_of(@index, @contract.definitions)
+
+  // No name has two meanings.
+  claim every at, definition in @contract.definitions {
+    definition.name != delivered_name and @index.get(definition.name) == at
+  }
+
+  // Every basis is the delivered weight, or a weight that's defined above its deduction.
+  claim every at, definition in @contract.definitions {
+    if definition.meaning is :deduction(deduction) {
+      is_weight_above(deduction.basis, @contract.definitions, at)
+    }
+  }
+
+spec fn is_index_of(index: Map<Text, Int>, definitions: [Definition]) -> Bool {
+  every name, at in index { 0 <= at < definitions.size and definitions[at].name == name }
+}
+
+spec fn is_weight_above(name: Str, definitions: [Definition], at: Int) -> Bool {
+  name == delivered_name or any above, definition in definitions {
+    above < at and definition.name == name and definition.meaning is :weight(_)
+  }
+}
 
 table Kind   | noun: Str {
   lab_result | "a lab result"

@@ -127,6 +127,13 @@ table combined_scale(operator: Operator, left: Scale, right: Scale) -> Scale? {
 }
 
 pub fn Formula.evaluate(self, results: Map<Text, Quantity>) -> Fraction {
+  // Nothing stands in for a missing result.
+  claim if succeeds {
+    every term in @terms {
+      if term is :lab_result(name) { results.has(name) }
+    }
+  }
+
   var stack = List<Fraction>()
   for term in @terms {
     match term {

@@ -47,9 +47,40 @@ pub fn Fraction.compare(self, other: Fraction) -> Int {
   @numerator.mul(other.denominator).compare(other.numerator.mul(@denominator))
 }
 
+// Whether `rounded` is `dividend / divisor`, rounded to a multiple of `step` as `rounding` says.
+// The dividend can't be negative.
+pub spec fn is_rounded(
+  rounded: Int,
+  dividend: Int,
+  divisor: Int,
+  step: Int,
+  rounding: Round,
+) -> Bool {
+  // Both of these are multiplied by the divisor, to keep them whole.
+  excess = rounded * divisor - dividend
+  gap = step * divisor
+  step > 0 and rounded % step == 0 and match rounding {
+    :up | :ceiling => 0 <= excess < gap
+    :down | :floor => -gap < excess <= 0
+    :half_up => -gap < 2 * excess <= gap
+    :half_down => -gap <= 2 * excess < gap
+    :half_even => -gap <= 2 * excess <= gap and (-gap < 2 * excess < gap or rounded / step % 2 == 0)
+  }
+}
+
 // Returns this fraction of `amount`, rounded once to a multiple of `step`.
 pub fn Fraction.share_of(self, amount: Integer, step: Integer, rounding: Round) -> Integer {
   proved require step.value() > 0
+  claim if @numerator.value() >= 0 and amount.value() >= 0 {
+    result.value() >= 0
+      and is_rounded(
+        result.value(),
+        @numerator.value() * amount.value(),
+        @denominator.value(),
+        step.value(),
+        rounding,
+      )
+  }
 
   steps = @numerator.mul(amount).div_rounded(@denominator.mul(step), rounding)
     else panic("the denominator and the step are positive")

@@ -25,6 +25,7 @@ pub fn Numeral.hundredths(self) -> Numeral { Numeral { digits: @digits, places: 
 // Counts this number in units of the given decimal place, so that 12.5 is 12500 at three places.
 pub fn Numeral.units(self, places: Size) -> Integer {
   proved require places >= @places
+  claim result.value() == @digits.value() * big.power(10, places - @places)
 
   @digits.to_integer().mul(power_of_ten(places - @places))
 }

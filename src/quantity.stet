@@ -1,4 +1,5 @@
 // A number with its unit, such as a lab result or a threshold.
+import big
 import ./fraction { Fraction }
 import ./numeral { Numeral }
 
@@ -7,8 +8,16 @@ pub data Quantity { number: Numeral, unit: Text }
 
 pub const percent = "%"
 
+// What the digits have to be divided by to give the value.
+pub spec fn Quantity.divisor(self) -> Int {
+  big.power(10, @number.places + if @unit == percent { 2 } else { 0 })
+}
+
 // A percentage counts in hundredths. In any other unit, the value is the number as it's written.
 pub fn Quantity.value(self) -> Fraction {
+  claim result.numerator.value() == @number.digits.value()
+  claim result.denominator.value() == @divisor()
+
   if @unit == percent { @number.hundredths().value() } else { @number.value() }
 }
 

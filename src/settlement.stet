@@ -5,13 +5,19 @@
 import big { Integer }
 import ./availability
 import ./checks { CheckedContract }
-import ./contract { Condition, Deduction, Definition, Remainder }
-import ./fraction { Fraction }
+import ./contract { Condition, Deduction, Definition, Meaning, Remainder }
+import ./fraction { Fraction, is_rounded }
 import ./lot { Lot, delivered_name }
 import ./problem { Problem, Rejected }
 
 // There's one figure for each of the contract's definitions, in the same order.
-pub data Settlement { places: Size, delivered: Integer, figures: List<Figure>, payable: Integer }
+pub data Settlement {
+  places: Size,
+  step: Integer,
+  delivered: Integer,
+  figures: List<Figure>,
+  payable: Integer,
+}
 
 pub type Figure = lab_result | weight(Integer) | deduction(Charge)
 
@@ -26,7 +32,126 @@ table Refusal         | reason: Str {
   exceeds_delivered   | "takes the deductions past the delivered weight"
 }
 
+spec fn deducted(figure: Figure) -> Int {
+  if figure is :deduction(charge) { charge.amount.value() } else { 0 }
+}
+
+// The figure for the definition of `name`, if it's among those `above`.
+spec fn figure_named(name: Str, checked: CheckedContract, above: [Figure]) -> Figure? {
+  above.get(try checked.index.get(name))
+}
+
+spec fn weight_of(
+  name: Str,
+  checked: CheckedContract,
+  delivered: Integer,
+  above: [Figure],
+) -> Int? {
+  if name == delivered_name { return delivered.value() }
+  if figure_named(name, checked, above) is some(:weight(weight)) { weight.value() } else { none }
+}
+
+spec fn is_remainder(
+  weight: Integer,
+  remainder: Remainder,
+  checked: CheckedContract,
+  delivered: Integer,
+  above: [Figure],
+) -> Bool {
+  start = weight_of(remainder.start, checked, delivered, above) else return false
+  weight.value()
+    == start
+      - remainder.less.sum(name => deducted(figure_named(name, checked, above) else :lab_result))
+}
+
+spec fn is_met(condition: Condition, lot: Lot) -> Bool {
+  measured = lot.results.get(condition.result_name) else return false
+  threshold = condition.threshold
+  excess = measured.number.digits.value() * threshold.divisor()
+    - threshold.number.digits.value() * measured.divisor()
+  match condition.comparison {
+    :above => excess > 0
+    :at_least => excess >= 0
+    :below => excess < 0
+    :at_most => excess <= 0
+  }
+}
+
+spec fn is_charge_for(
+  charge: Charge,
+  deduction: Deduction,
+  lot: Lot,
+  step: Integer,
+  round: Round,
+) -> Bool {
+  amount = charge.amount.value()
+  basis = charge.basis.value()
+  applies = every condition in deduction.conditions { is_met(condition, lot) }
+  rate = charge.rate else return not applies and amount == 0
+  applies
+    and 0 <= amount <= basis
+    and is_rounded(
+      amount,
+      rate.numerator.value() * basis,
+      rate.denominator.value(),
+      step.value(),
+      round,
+    )
+}
+
+// Whether `figure` is right for `meaning`, given the figures above it.
+spec fn is_figure_for(
+  figure: Figure,
+  meaning: Meaning,
+  checked: CheckedContract,
+  lot: Lot,
+  delivered: Integer,
+  step: Integer,
+  above: [Figure],
+) -> Bool {
+  match meaning {
+    :lab_result(_) => figure is :lab_result
+    :weight(remainder) =>
+      figure is :weight(weight) and is_remainder(weight, remainder, checked, delivered, above)
+    :deduction(deduction) => figure is :deduction(charge)
+      and weight_of(deduction.basis, checked, delivered, above) == charge.basis.value()
+      and is_charge_for(charge, deduction, lot, step, checked.contract.rounding.mode.round)
+  }
+}
+
 pub fn settle(checked: CheckedContract, lot: Lot) -> Settlement {
+  // The deductions account for all of the difference, and never leave less than nothing.
+  claim if succeeds {
+    result.figures.sum(deducted) == result.delivered.value() - result.payable.value()
+      and 0 <= result.payable.value() <= result.delivered.value()
+  }
+
+  // Every deduction and weight is worked out from just the figures that it names.
+  claim if succeeds {
+    result.figures.size == checked.contract.definitions.size
+      and every at, figure in result.figures {
+        is_figure_for(
+          figure,
+          checked.contract.definitions[at].meaning,
+          checked,
+          lot,
+          result.delivered,
+          result.step,
+          result.figures[..at],
+        )
+      }
+  }
+
+  // No lot is settled without every result that a clause names.
+  claim if succeeds {
+    availability.has_every_result(lot, checked.contract.definitions)
+  }
+
+  claim if succeeds {
+    result.delivered == lot.delivered.number.units(result.places)
+      and result.step == checked.contract.rounding.step.units(result.places)
+  }
+
   problems = availability.problems(checked.contract, lot)
   if not problems.is_empty() { fail Rejected { problems } }
 
@@ -35,7 +160,21 @@ pub fn settle(checked: CheckedContract, lot: Lot) -> Settlement {
   step = rounding.step.units(places)
   delivered = lot.delivered.number.units(places)
   var figures = List<Figure>(), payable = delivered
-  for definition in checked.contract.definitions {
+  for done, definition in checked.contract.definitions {
+    invariant figures.size == done and 0 <= payable.value() <= delivered.value()
+    invariant figures.sum(deducted) == delivered.value() - payable.value()
+    invariant every at, figure in figures {
+      is_figure_for(
+        figure,
+        checked.contract.definitions[at].meaning,
+        checked,
+        lot,
+        delivered,
+        step,
+        figures[..at],
+      )
+    }
+
     match definition.meaning {
       :lab_result(_) => figures.push(:lab_result)
       :weight(remainder) => figures.push(:weight(remaining(remainder, checked, delivered, figures)))
@@ -52,7 +191,7 @@ pub fn settle(checked: CheckedContract, lot: Lot) -> Settlement {
     }
   }
 
-  Settlement { places, delivered, figures, payable }
+  Settlement { places, step, delivered, figures, payable }
 }
 
 fn weight_named(
@@ -61,6 +200,8 @@ fn weight_named(
   delivered: Integer,
   above: [Figure],
 ) -> Integer {
+  claim weight_of(name, checked, delivered, above) == result.value()
+
   if name == delivered_name { return delivered }
   :weight(weight) = above[checked.index[name]] else panic("the contract was checked")
   weight
@@ -72,6 +213,8 @@ fn remaining(
   delivered: Integer,
   above: [Figure],
 ) -> Integer {
+  claim is_remainder(result, remainder, checked, delivered, above)
+
   var left = weight_named(remainder.start, checked, delivered, above)
   for name in remainder.less {
     :deduction(charge) = above[checked.index[name]] else panic("the contract was checked")
@@ -88,6 +231,12 @@ fn charge_for(
   step: Integer,
   round: Round,
 ) -> Charge {
+  require not basis.negative  // The contract's check lets no deduction come off a weight twice.
+  proved require step.value() > 0
+  claim if succeeds {
+    result.basis == basis and is_charge_for(result, deduction, lot, step, round)
+  }
+
   // The rate is only evaluated if the clause applies, so a condition can guard a division.
   if not deduction.conditions.all(condition => holds(condition, lot)) {
     return Charge { basis, rate: none, amount: Integer.from_int(0) }
