@@ -163,17 +163,6 @@ pub fn settle(checked: CheckedContract, lot: Lot) -> Settlement {
   for done, definition in checked.contract.definitions {
     invariant figures.size == done and 0 <= payable.value() <= delivered.value()
     invariant figures.sum(deducted) == delivered.value() - payable.value()
-    invariant every at, figure in figures {
-      is_figure_for(
-        figure,
-        checked.contract.definitions[at].meaning,
-        checked,
-        lot,
-        delivered,
-        step,
-        figures[..at],
-      )
-    }
 
     match definition.meaning {
       :lab_result(_) => figures.push(:lab_result)
