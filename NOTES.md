@@ -18,3 +18,26 @@
 4. A deduction is its exact rate times its basis, rounded once, in the way that the contract states.
 5. A lot that's within a clause's threshold loses nothing by that clause.
 6. No deduction is negative or more than its basis, and the payable weight is never below zero.
+
+## Other rules
+- A number is digits with an optional point between them. A sign, an exponent, a comma or a value
+  such as `<0.1` is refused, and so is `min(1,5)`: put a space after its comma.
+- A name is ASCII letters, digits and `_`, begins with a letter, and is case-sensitive. It has one
+  meaning. `delivered`, `payable`, `round`, `result`, `deduct`, `weight`, `of`, `when`, `and`, `min`
+  and `max` can't be defined.
+- A unit is `%`, or a word of letters, digits and `/` that begins with a letter. Units have to be
+  spelled alike, and are never converted.
+- A lot may give results that the contract doesn't declare, and may lack those that no clause names.
+  It can't give a name twice.
+- A rate can't name a weight or a deduction, so there are no flat deductions and no second basis.
+- A rate that adds, subtracts or takes the `min` or `max` of a percentage and a plain number, as
+  `100 - moisture` does, is rejected as a forgotten `%`. A ratio may meet either.
+- A rate is only evaluated if its clause applies. The lot is then rejected if it divides by zero or
+  is above 100%.
+- A weight that would subtract the same deduction twice, even through an earlier weight, is rejected.
+- Weights are printed with as many places as the delivered weight or the rounding step has,
+  whichever is more. A rate is shown to four places of a percent, after "about" if that's inexact.
+- Parentheses nest at most 200 deep.
+- Problems are reported in stages: the contract's syntax, its names, the lot's syntax, what the lot
+  lacks, and the arithmetic. Only the first stage that finds any is reported, and the last stops at
+  its first.

@@ -59,9 +59,15 @@ spec fn is_remainder(
   above: [Figure],
 ) -> Bool {
   start = weight_of(remainder.start, checked, delivered, above) else return false
-  weight.value()
-    == start
-      - remainder.less.sum(name => deducted(figure_named(name, checked, above) else :lab_result))
+  are_known = every name in remainder.less {
+    figure_named(name, checked, above) is some(:deduction(_))
+  }
+
+  taken = remainder.less.sum(name => {
+    if figure_named(name, checked, above) is some(figure) { deducted(figure) } else { 0 }
+  })
+
+  are_known and weight.value() == start - taken
 }
 
 spec fn is_met(condition: Condition, lot: Lot) -> Bool {
@@ -147,6 +153,7 @@ pub fn settle(checked: CheckedContract, lot: Lot) -> Settlement {
     availability.has_every_result(lot, checked.contract.definitions)
   }
 
+  // The delivered weight is the lot's, and the step is the contract's.
   claim if succeeds {
     result.delivered == lot.delivered.number.units(result.places)
       and result.step == checked.contract.rounding.step.units(result.places)
