@@ -37,6 +37,8 @@
 - A weight that would subtract the same deduction twice, even through an earlier weight, is rejected.
 - Weights are printed with as many places as the delivered weight or the rounding step has,
   whichever is more. A rate is shown to four places of a percent, after "about" if that's inexact.
+- A line ends with LF or CR LF. A comment that goes on after any other line break, such as a lone
+  CR, is rejected, since it could hide a clause.
 - Parentheses nest at most 200 deep.
 - Problems are reported in stages: the contract's syntax, its names, the lot's syntax, what the lot
   lacks, and the arithmetic. Only the first stage that finds any is reported, and the last stops at

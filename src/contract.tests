@@ -41,6 +41,14 @@ test "the rounding has to be stated, once and in full" {
     == ["expected one of half_up, half_down, half_even, up, down, but found the end of the line"]
 }
 
+test "a comment can't hide a clause behind an unusual line break" {
+  comment = each("# drying", "#", "result a in % # by oven")
+  line_break = each("\r", "\u{b}", "\u{c}", "\u{85}", "\u{2028}", "\u{2029}")
+  expect problems_in_line("{comment}{line_break}deduct x = 1% of delivered when a > 1%")
+    == ["a comment runs past an unusual line break: end lines with LF or CR LF"]
+  expect problems_in_line("{comment}{line_break}\r\n") == []
+}
+
 test "a malformed line says what was expected" {
   for (line, wanted, found) in [
     ("deduc x", "'round', 'result', 'deduct' or 'weight'", "'deduc'"),

@@ -19,8 +19,9 @@ pub fn read_lines(text: Str, read_line: fn(edit Scanner, Int) fails Mistake) {
   var problems = List<Problem>()
   for index, line in text.trim_prefix("\u{feff}").lines() {
     var input = scan.new(line, scan.Comments { line: "#" })
-    if input.skip_to_token() is none { continue }
     {
+      check_comment(line)
+      if input.skip_to_token() is none { continue }
       read_line(edit input, index + 1)
       if input.skip_to_token() is not none { fail expected("the end of the line", edit input) }
     } catch mistake {
@@ -29,6 +30,21 @@ pub fn read_lines(text: Str, read_line: fn(edit Scanner, Int) fails Mistake) {
   }
 
   if not problems.is_empty() { fail Rejected { problems } }
+}
+
+// Some editors start a new line at these characters and others don't. What follows one in a comment
+// may look like a clause to its author, so it can't be ignored.
+fn check_comment(line: Str) {
+  start = line.find('#') else return
+  has_break = unicode.trim(line[start..]).chars.any(c => {
+    c is '\r' | '\u{b}' | '\u{c}' | '\u{85}' | '\u{2028}' | '\u{2029}'
+  })
+
+  if has_break {
+    fail Mistake {
+      message: "a comment runs past an unusual line break: end lines with LF or CR LF",
+    }
+  }
 }
 
 // Returns the mistake of finding something else where `wanted` should be.
