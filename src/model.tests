@@ -1,140 +1,293 @@
-// Compares printed statements with a plain model, on generated contracts and lots. The model counts
-// grams in Ints, and uses nothing of the program's.
+// Compares whole statements and rejections with a plain model, on drawn contracts and lots. The
+// model is written from README.md and NOTES.md, and uses nothing of the program's.
+import big { Integer }
+import ./cases { Analysis, Case, Clause, Condition, Mode, Number, Rate, first_line }
 import ./checks
 import ./contract
 import ./lot
 import ./settlement
 import ./statement
 
-type Level = Int where 0 <= it <= 6  // A percentage. With so few, results often meet thresholds.
-type Grams = Int where 0 <= it <= 50_000_000
-type Analysis = moisture | stones
-
-table Step | grams: Int | text: Str {
-  gram     | 1          | "0.001"
-  quarter  | 250        | "0.250"
+// Each reason for a rejection, and words that only its message has.
+table Reason          | words: Str {
+  undefined           | "isn't defined"
+  not_a_weight        | "not a weight"
+  circular            | "in terms of itself"
+  defined_later       | "is defined later"
+  subtracted_twice    | "subtracted"
+  mixed_scales        | "is a % missing"
+  wrong_unit          | "but the lot"
+  missing_result      | "needs the lab result"
+  division_by_zero    | "divides by zero"
+  negative_rate       | "negative rate"
+  rate_above_whole    | "above 100%"
+  rounded_above_basis | "more than its basis"
+  exceeds_delivered   | "past the delivered weight"
 }
 
-type Mode = half_up | half_down | half_even | up | down
+data Fault { line: Int?, reason: Reason }
 
-// A clause deducts `factor` times the distance from its threshold, as a share of what the
-// threshold leaves. `basis` picks among the weights so far, and 255 picks the next one to come.
-data Clause {
-  analysis: Analysis,
-  is_ceiling: Bool,
-  threshold: Level,
-  factor: Level,
-  basis: u8,
-  names_rest: Bool,
+// The statement's lines with single spaces, or the first problem that's reported.
+type Outcome = settled(List<Text>) | rejected(Fault)
+
+data Ratio { top: Integer, bottom: Integer } where bottom.sign() > 0
+
+fn ten_to(exponent: Int) -> Integer { Integer.from_int(10).pow(exponent) }
+
+fn exactly(number: Number, unit: Str = "") -> Ratio {
+  bottom = ten_to(number.places).mul_int(if unit == "%" { 100 } else { 1 })
+  Ratio { top: Integer.from_int(number.digits), bottom }
 }
 
-data Case {
-  step: Step,
-  mode: Mode,
-  delivered: Grams,
-  moisture: Level,
-  stones: Level?,
-  clauses: List<Clause>,
+fn order(a: Ratio, b: Ratio) -> Int { a.top.mul(b.bottom).sub(b.top.mul(a.bottom)).sign() }
+
+// Returns none if the rate divides by zero.
+fn value_of(rate: Rate, case: Case) -> Ratio? {
+  match rate {
+    :percentage(number) => exactly(number, "%")
+    :plain(number) => exactly(number)
+    :measured(analysis) => exactly(case.results[analysis].number, analysis.unit)
+    :combined(operator, left, right) => {
+      a = try value_of(left, case)
+      b = try value_of(right, case)
+      (x, y, bottom) = (a.top.mul(b.bottom), b.top.mul(a.bottom), a.bottom.mul(b.bottom))
+      match operator {
+        :add => Ratio { top: x.add(y), bottom }
+        :subtract => Ratio { top: x.sub(y), bottom }
+        :multiply => Ratio { top: a.top.mul(b.top), bottom }
+        :divide if y.is_zero() => none
+        :divide => Ratio { top: x.mul_int(y.sign()), bottom: y.abs() }
+        :least => if order(a, b) < 0 { a } else { b }
+        :greatest => if order(a, b) > 0 { a } else { b }
+      }
+    }
+  }
 }
 
-fn kilograms(grams: Int) -> Text { "{grams / 1000}.{(grams % 1000).zero_pad(3)}" }
-
-fn rounded(dividend: Int, divisor: Int, mode: Mode) -> Int {
-  below = dividend / divisor
-  twice_rest = dividend % divisor * 2
+fn rounded(dividend: Integer, divisor: Integer, mode: Mode) -> Integer {
+  division = dividend.div_rem_floor(divisor) else panic("the divisor is positive")
+  versus_half = division.remainder.mul_int(2).compare(divisor)
   goes_up = match mode {
-    :up => twice_rest > 0
+    :up => not division.remainder.is_zero()
     :down => false
-    :half_up => twice_rest >= divisor
-    :half_down => twice_rest > divisor
-    :half_even => twice_rest > divisor or (twice_rest == divisor and below % 2 == 1)
+    :half_up => versus_half >= 0
+    :half_down => versus_half > 0
+    :half_even => versus_half > 0 or (versus_half == 0 and division.quotient.magnitude.is_odd())
   }
 
-  if goes_up { below + 1 } else { below }
+  division.quotient.add_int(if goes_up { 1 } else { 0 })
 }
 
-fn basis_index(clause: Clause, weight_count: Int) -> Int {
-  if clause.basis == 255 { weight_count } else { Int(clause.basis) % weight_count }
+type Scale = percentage | plain | ratio
+
+// Returns none if a percentage meets a plain number.
+fn scale_of(rate: Rate) -> Scale? {
+  match rate {
+    :percentage(_) => :percentage
+    :plain(_) => :plain
+    :measured(analysis) => if analysis.unit == "%" { :percentage } else { :plain }
+    :combined(operator, left, right) => {
+      scales = [try scale_of(left), try scale_of(right)]
+      is_mixed = scales.has(:percentage) and scales.has(:plain)
+      match operator {
+        :multiply => if is_mixed { :percentage } else { :ratio }
+        :divide => if is_mixed and scales[0] == :percentage { :percentage } else { :ratio }
+        _ if is_mixed => none
+        else => scales.first_where(scale => scale != :ratio) else :ratio
+      }
+    }
+  }
 }
 
-fn weight_name(index: Int) -> Text {
-  if index == 0 { "delivered" } else { "w{index}" }
-}
-
-fn contract_text(case: Case) -> Text {
-  var text =
-    "round to {case.step.text} kg {case.mode.name}\nresult moisture in %\nresult stones in %\n"
-  var weight_count = 1
-  for at, clause in case.clauses {
-    name = clause.analysis.name
-    limit = "{clause.threshold}%"
-    (distance, symbol) = if clause.is_ceiling {
-      ("{name} - {limit}", ">")
-    } else {
-      ("{limit} - {name}", "<")
+fn check_names(case: Case) {
+  // For each weight so far, all the deductions that have come off it.
+  var taken = Map<Text, List<Text>>()
+  taken["delivered"] = []
+  for at, line in case.lines {
+    source = match line {
+      :clause(clause) => clause.basis
+      :weight(weight) => weight.start
     }
 
-    basis = weight_name(basis_index(clause, weight_count))
-    rate = "({distance}) * {clause.factor} / (100% - {limit})"
-    text.add("deduct d{at} = {rate} of {basis} when {name} {symbol} {limit}\n")
-    if clause.names_rest {
-      text.add("weight {weight_name(weight_count)} = {basis} - d{at}\n")
-      weight_count += 1
+    earlier = taken.get(source)
+      else fail Fault { line: first_line + at, reason: why_no_weight(source, at, case) }
+    match line {
+      :clause(clause) => if scale_of(clause.rate) is none {
+        fail Fault { line: first_line + at, reason: :mixed_scales }
+      }
+      :weight(weight) => {
+        all = earlier + weight.less
+        if Set.of(all).size < all.size {
+          fail Fault { line: first_line + at, reason: :subtracted_twice }
+        }
+
+        taken[weight.name] = all
+      }
+    }
+  }
+}
+
+fn why_no_weight(name: Str, at: Int, case: Case) -> Reason {
+  index = name[1..].to_int() else panic("each line is named for its index")
+  match case.lines.get(index) {
+    none => :undefined
+    some(:clause(_)) => :not_a_weight
+    some(:weight(_)) => if index == at { :circular } else { :defined_later }
+  }
+}
+
+fn analyses_in(rate: Rate) -> List<Analysis> {
+  match rate {
+    :percentage(_) | :plain(_) => []
+    :measured(analysis) => [analysis]
+    :combined(_, left, right) => analyses_in(left) + analyses_in(right)
+  }
+}
+
+fn check_lot(case: Case) {
+  if case.delivered.unit != "kg" { fail Fault { line: none, reason: :wrong_unit } }
+  for analysis, reading in case.results {
+    if reading.unit != analysis.unit { fail Fault { line: 2 + Int(analysis), reason: :wrong_unit } }
+  }
+
+  for at, line in case.lines {
+    :clause(clause) = line else continue
+    needed = analyses_in(clause.rate) + clause.conditions.map(condition => condition.analysis)
+    if needed.any(analysis => not case.results.has(analysis)) {
+      fail Fault { line: first_line + at, reason: :missing_result }
+    }
+  }
+}
+
+fn is_met(condition: Condition, case: Case) -> Bool {
+  sign = order(exactly(case.results[condition.analysis].number), exactly(condition.threshold))
+  condition.comparison.symbol.contains(["<", "=", ">"][sign + 1])
+}
+
+fn in_words(condition: Condition, case: Case) -> Text {
+  analysis = condition.analysis
+  measured = case.results[analysis].number.with_unit(analysis.unit)
+  verb = if is_met(condition, case) { "is" } else { "is not" }
+  threshold = condition.threshold.with_unit(analysis.unit)
+  "{analysis.name} {measured} {verb} {condition.comparison.words} {threshold}"
+}
+
+// Returns the weight that the clause deducts, and its explanation.
+fn deduct(clause: Clause, basis: Integer, step: Integer, case: Case) -> (Integer, Text) {
+  if clause.conditions.first_where(condition => not is_met(condition, case)) is some(unmet) {
+    return (Integer.from_int(0), "none of {clause.basis}, as {in_words(unmet, case)}")
+  }
+
+  Ratio { top, bottom } = value_of(clause.rate, case) else fail Reason.division_by_zero
+  if top.negative { fail Reason.negative_rate }
+  if bottom.sub(top).negative { fail Reason.rate_above_whole }
+  amount = rounded(basis.mul(top), bottom.mul(step), case.mode).mul(step)
+  if basis.sub(amount).negative { fail Reason.rounded_above_basis }
+
+  millionths = rounded(top.mul(ten_to(6)), bottom, :half_up)
+  about = if millionths.mul(bottom) == top.mul(ten_to(6)) { "" } else { "about " }
+  shown = cases.with_places("{millionths}", 4).without_trailing_zeros()
+  met = clause.conditions.map(condition => in_words(condition, case)).join(" and ")
+  (amount, "{about}{shown}% of {clause.basis}, as {met}")
+}
+
+fn modeled_statement(case: Case) -> List<Text> {
+  places = max(case.step.places, case.delivered.number.places)
+  step = ten_to(places - case.step.places).mul_int(case.step.digits)
+  delivered = ten_to(places - case.delivered.number.places).mul_int(case.delivered.number.digits)
+  var figures = Map<Text, Integer>(), total = Integer.from_int(0)
+  figures["delivered"] = delivered
+  var rows: List<Text> = ["deducted kg weight kg", row("delivered", delivered, places)]
+  for at, line in case.lines {
+    match line {
+      :clause(clause) => {
+        (amount, why) = deduct(clause, figures[clause.basis], step, case) catch reason {
+          fail Fault { line: first_line + at, reason }
+        }
+
+        total = total.add(amount)
+        if delivered.sub(total).negative {
+          fail Fault { line: first_line + at, reason: :exceeds_delivered }
+        }
+
+        figures[clause.name] = amount
+        rows.push("{row(clause.name, amount, places)} {why}")
+      }
+      :weight(weight) => {
+        var left = figures[weight.start]
+        for name in weight.less { left = left.sub(figures[name]) }
+        figures[weight.name] = left
+        rows.push("{row(weight.name, left, places)} {weight.source()}")
+      }
     }
   }
 
-  text
+  rows.push(row("total deducted", total, places))
+  rows.push(row("payable", delivered.sub(total), places))
+  rounding = "a multiple of {case.step.text()} kg, {described(case.mode)}"
+  rows + ["", "Each deduction is rounded to {rounding}."]
 }
 
-fn lot_text(case: Case) -> Text {
-  stones = if case.stones is some(level) { "stones = {level}%" } else { "" }
-  "delivered = {kilograms(case.delivered)} kg\nmoisture = {case.moisture}%\n{stones}"
+fn row(name: Str, figure: Integer, places: Int) -> Text {
+  "{name} {cases.with_places("{figure}", places)}"
 }
 
-// Returns each row's name and figure, or none if the lot has to be rejected.
-fn modeled_rows(case: Case) -> List<Text>? {
-  var rows: List<Text> = ["delivered {kilograms(case.delivered)}"]
-  var weights: List<Int> = [case.delivered], total = 0
-  for at, clause in case.clauses {
-    basis = try weights.get(basis_index(clause, weights.size))
-    level = if clause.analysis == :moisture { case.moisture } else { try case.stones }
-    distance = if clause.is_ceiling { level - clause.threshold } else { clause.threshold - level }
-    divisor = (100 - clause.threshold) * case.step.grams
-    amount = rounded(basis * max(distance, 0) * clause.factor, divisor, case.mode) * case.step.grams
-    total += amount
-    if amount > basis or total > case.delivered { return none }
-    rows.push("d{at} {kilograms(amount)}")
-    if clause.names_rest {
-      rows.push("{weight_name(weights.size)} {kilograms(basis - amount)}")
-      weights.push(basis - amount)
+table described(mode: Mode) -> Str {
+  :half_up   => "to the nearest, with halves going up"
+  :half_down => "to the nearest, with halves going down"
+  :half_even => "to the nearest, with halves going to the even multiple"
+  :up        => "always up"
+  :down      => "always down"
+}
+
+fn modeled(case: Case) -> Outcome {
+  {
+    check_names(case)
+    check_lot(case)
+    Outcome.settled(modeled_statement(case))
+  } catch fault {
+    :rejected(fault)
+  }
+}
+
+fn actual(case: Case) -> Outcome {
+  measured = lot.parse(case.lot_text())
+  parsed = contract.parse(case.contract_text())
+  text = {
+    checked = checks.check(parsed)
+    statement.format(checked.contract, measured, settlement.settle(checked, measured))
+  } catch rejected {
+    first = rejected.problems[0]
+    reason = Reason.all.first_where(reason => first.message.contains(reason.words))
+      else panic("the model has no such reason: {first.message}")
+    return :rejected(Fault { line: first.line, reason })
+  }
+
+  :settled(text.lines().map(line => line.words().list().join(" ")))
+}
+
+// The files are compared too, so that a failure shows them.
+fn expect_agreement(case: Case) {
+  files = case.contract_text() + case.lot_text()
+  expect (files, actual(case)) == (files, modeled(case))
+}
+
+test "the program agrees with the model" (seed: u64) { expect_agreement(cases.draw(seed)) }
+
+// This would notice if the draws stopped reaching part of the program.
+test "they agree on cases that are mostly settled, and meet every reason for a rejection" {
+  var settled_count = 0, reasons = Set<Reason>()
+  for seed in 0..3000 {
+    case = cases.draw(u64(seed))
+    expect_agreement(case)
+    match modeled(case) {
+      :settled(_) => settled_count += 1
+      :rejected(fault) => _ = reasons.add(fault.reason)
     }
   }
 
-  rows + ["deducted {kilograms(total)}", "payable {kilograms(case.delivered - total)}"]
-}
-
-fn printed_rows(case: Case) -> List<Text>? {
-  measured = lot.parse(lot_text(case))
-  parsed = contract.parse(contract_text(case))
-  checked = checks.check(parsed) catch _ { return none }
-  settled = settlement.settle(checked, measured) catch _ { return none }
-  lines = statement.format(checked.contract, measured, settled).lines()
-  lines[1..lines.size - 2].map(line => line.trim_prefix("total ").words().list()[..2].join(" "))
-}
-
-test "the printed figures match the model's" (case: Case) {
-  expect printed_rows(case) == modeled_rows(case)
-}
-
-// Long generated contracts are mostly rejected, so this keeps several clauses and no known fault.
-test "they match on contracts that can be settled" (
-  case: Case,
-  stones: Level,
-  clauses: [Clause; 4],
-) {
-  sound = clauses.map(clause => Clause { ..clause, basis: clause.basis % 255 })
-  complete = Case { ..case, stones, clauses: sound }
-  expect printed_rows(complete) == modeled_rows(complete)
+  expect settled_count > 1500
+  expect Reason.all.filter(reason => not reasons.has(reason)) == []
 }
 
 test "damaged input is settled or rejected, and never crashes" (

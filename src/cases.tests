@@ -1,0 +1,209 @@
+// Draws contracts and lots that use all of the language, and writes them as text. Most are sound,
+// and the rest have each kind of fault. Nothing here comes from the program.
+import random { Rng }
+
+pub data Number { digits: Int, places: Int }
+
+pub table Analysis | unit: Str {
+  moisture         | "%"
+  stones           | "%"
+  oil              | "ml/100g"
+}
+
+pub table Operator | symbol: Str | precedence: Int {
+  add              | "+"         | 1
+  subtract         | "-"         | 1
+  multiply         | "*"         | 2
+  divide           | "/"         | 2
+  least            | "min"       | 3
+  greatest         | "max"       | 3
+}
+
+pub table Comparison | symbol: Str | words: Str {
+  above              | ">"         | "above"
+  at_least           | ">="        | "at least"
+  below              | "<"         | "below"
+  at_most            | "<="        | "at most"
+}
+
+pub type Mode = half_up | half_down | half_even | up | down
+
+pub type Rate =
+  | percentage(Number)
+  | plain(Number)
+  | measured(Analysis)
+  | combined(Operator, Rate, Rate)
+
+pub data Condition { analysis: Analysis, comparison: Comparison, threshold: Number }
+pub data Clause { name: Text, rate: Rate, basis: Text, conditions: List<Condition> }
+pub data Weight { name: Text, start: Text, less: List<Text> }
+pub type Line = clause(Clause) | weight(Weight)
+pub data Reading { number: Number, unit: Text }
+
+pub data Case {
+  step: Number,
+  mode: Mode,
+  lines: List<Line>,
+  delivered: Reading,
+  results: Map<Analysis, Reading>,
+}
+
+// The contract's line number for `lines[0]`. The rounding and the lab results come before it.
+pub const first_line = 5
+
+pub fn draw(seed: u64) -> Case {
+  var rng = random.new(seed), results = Map<Analysis, Reading>()
+  for analysis in Analysis.all {
+    unit = if rng.chance(0.01) { "ppm" } else { analysis.unit }
+    if rng.chance(0.98) {
+      results[analysis] = Reading { number: draw_level(edit rng), unit }
+    }
+  }
+
+  digits = rng.below(pick(edit rng, [3, 200, 50_000_000, 1 << 60]))
+  Case {
+    step: Number { digits: pick(edit rng, [1, 1, 5, 10, 25]), places: rng.below(4) },
+    mode: pick(edit rng, Mode.all),
+    lines: draw_lines(edit rng),
+    delivered: Reading {
+      number: Number { digits, places: rng.below(5) },
+      unit: if rng.chance(0.01) { "t" } else { "kg" },
+    },
+    results,
+  }
+}
+
+fn pick<T: Copy>(edit rng: Rng, items: [T]) -> T {
+  rng.choice(items) else panic("there's something to pick")
+}
+
+// There are few levels, each with several spellings, so results often meet thresholds exactly.
+fn draw_level(edit rng: Rng) -> Number {
+  halves = rng.below(7)
+  places = rng.between(halves % 2, 3)
+  Number { digits: halves * 10.pow(places) / 2, places }
+}
+
+fn draw_lines(edit rng: Rng) -> List<Line> {
+  var lines = List<Line>(), weights: List<Text> = ["delivered"], deductions = List<Text>()
+  for at in 0..rng.below(10) {
+    name = "n{at}"
+
+    // Now and then, this names any line at all, or one that isn't there.
+    source = if rng.chance(0.02) { "n{rng.below(10)}" } else { pick(edit rng, weights) }
+    if deductions.is_empty() or rng.chance(0.6) {
+      rate = draw_rate(edit rng, rng.below(4))
+      conditions = List.filled_by(pick(edit rng, [1, 1, 2, 3]), _ => draw_condition(edit rng))
+      lines.push(:clause(Clause { name, rate, basis: source, conditions }))
+      deductions.push(name)
+    } else {
+      var less = rng.sample(deductions, min(rng.below(4), deductions.size))
+      if rng.chance(0.02) { less.push(pick(edit rng, deductions)) }
+      lines.push(:weight(Weight { name, start: source, less }))
+      weights.push(name)
+    }
+  }
+
+  lines
+}
+
+fn draw_condition(edit rng: Rng) -> Condition {
+  Condition {
+    analysis: pick(edit rng, Analysis.all),
+    comparison: pick(edit rng, Comparison.all),
+    threshold: draw_level(edit rng),
+  }
+}
+
+// Draws a formula that's mostly a small percentage.
+fn draw_rate(edit rng: Rng, depth: Int) -> Rate {
+  if depth == 0 {
+    return match rng.below(100) {
+      0 => :plain(draw_level(edit rng))
+      1..=39 => :measured(pick(edit rng, [Analysis.moisture, :stones]))
+      40..=69 => :percentage(draw_level(edit rng))
+      else => :percentage(Number { digits: pick(edit rng, [10, 25, 50, 50, 88, 100]), places: 0 })
+    }
+  }
+
+  operator = pick(edit rng, Operator.all)
+  left = draw_rate(edit rng, depth - 1)
+  right = if operator is :multiply | :divide and rng.chance(0.6) {
+    draw_factor(edit rng)
+  } else {
+    draw_rate(edit rng, rng.below(depth))
+  }
+
+  :combined(operator, left, right)
+}
+
+fn draw_factor(edit rng: Rng) -> Rate {
+  level = Rate.plain(draw_level(edit rng))
+  match rng.below(5) {
+    0 => :combined(:subtract, level, :measured(:oil))
+    1 | 2 => :measured(:oil)
+    else => level
+  }
+}
+
+// Puts a point into a string of digits.
+pub fn with_places(digits: Str, places: Int) -> Text {
+  padded = digits.pad_start(places + 1, '0')
+  point = padded.size - places
+  if places == 0 { padded } else { "{padded[..point]}.{padded[point..]}" }
+}
+
+pub fn Number.text(self) -> Text { with_places("{@digits}", @places) }
+
+pub fn Number.with_unit(self, unit: Str) -> Text {
+  if unit == "%" { "{@text()}%" } else { "{@text()} {unit}" }
+}
+
+// Writes only the parentheses that are needed, so that precedence is tested too.
+fn Rate.text(self, least_precedence: Int = 1) -> Text {
+  match self {
+    :percentage(number) => number.with_unit("%")
+    :plain(number) => number.text()
+    :measured(analysis) => analysis.name
+    :combined(operator, left, right) => {
+      if operator is :least | :greatest {
+        return "{operator.symbol}({left.text()}, {right.text()})"
+      }
+
+      precedence = operator.precedence
+      text = "{left.text(precedence)} {operator.symbol} {right.text(precedence + 1)}"
+      if precedence < least_precedence { "({text})" } else { text }
+    }
+  }
+}
+
+fn Condition.text(self) -> Text {
+  "{@analysis.name} {@comparison.symbol} {@threshold.with_unit(@analysis.unit)}"
+}
+
+pub fn Weight.source(self) -> Text { ([@start] + @less).join(" - ") }
+
+pub fn Case.contract_text(self) -> Text {
+  var text = "round to {@step.text()} kg {@mode.name}\n"
+  for analysis in Analysis.all { text.add("result {analysis.name} in {analysis.unit}\n") }
+  for line in @lines {
+    text.add(match line {
+      :clause(clause) => {
+        conditions = clause.conditions.map(condition => condition.text()).join(" and ")
+        "deduct {clause.name} = {clause.rate.text()} of {clause.basis} when {conditions}\n"
+      }
+      :weight(weight) => "weight {weight.name} = {weight.source()}\n"
+    })
+  }
+
+  text
+}
+
+pub fn Case.lot_text(self) -> Text {
+  var text = "delivered = {@delivered.number.with_unit(@delivered.unit)}\n"
+  for analysis, reading in @results {
+    text.add("{analysis.name} = {reading.number.with_unit(reading.unit)}\n")
+  }
+
+  text
+}
