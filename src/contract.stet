@@ -19,6 +19,9 @@ pub table Mode | round: Round | description: Str {
   down         | :down        | "always down"
 }
 
+// Each mode rounds in the way that it's named for.
+claim every mode: Mode { mode.round.name == mode.name }
+
 pub data Definition { line: Int, name: Text, meaning: Meaning }
 
 pub type Meaning = lab_result(unit: Text) | deduction(Deduction) | weight(Remainder)

@@ -1,6 +1,6 @@
 // The formula for a deduction's rate, such as `(moisture - 12%) / (100% - 12%)`.
 import scan { Scanner }
-import ./fraction { Fraction }
+import ./fraction { Fraction, Ratio }
 import ./problem { Mistake }
 import ./quantity { Quantity, percent }
 import ./syntax
@@ -12,10 +12,79 @@ pub type Term = number(Quantity) | lab_result(Text) | apply(Operator)
 
 // The terms are in postfix order, so a formula of any length is evaluated without recursion.
 pub type Formula { pub readonly terms: List<Term> }
+  // Every operator has its operands, and none is left over.
+  claim operand_count(@terms) == 1
+
+// How many values are waiting after these terms. It's none if an operator lacks an operand.
+spec fn operand_count(terms: [Term]) -> Int? {
+  claim if result is some(count) { count >= 0 }
+
+  last = terms.last() else return 0
+  before = try operand_count(terms[..terms.size - 1])
+  if last is not :apply(_) { return before + 1 }
+  if before >= 2 { before - 1 } else { none }
+}
+
+spec fn adds_an_operand(before: [Term], after: [Term]) -> Bool {
+  count = operand_count(before) else return true
+  operand_count(after) == count + 1
+}
 
 pub type Undefined = missing_result(Text) | division_by_zero
 
 const max_nesting = 200
+
+// The formula's exact value. It has none if it lacks a result or divides by zero.
+pub spec fn Formula.value(self, results: Map<Text, Quantity>) -> Ratio? {
+  (try operands_after(@terms, results)).last()
+}
+
+// The values that are waiting for an operator, once these terms have been worked out.
+spec fn operands_after(terms: [Term], results: Map<Text, Quantity>) -> List<Ratio>? {
+  last = terms.last() else return some([])
+  before = try operands_after(terms[..terms.size - 1], results)
+  match last {
+    :number(number) => before + [value_of(number)]
+    :lab_result(name) => before + [value_of(try results.get(name))]
+    :apply(operator) => {
+      if before.size < 2 { return none }
+      left = before.size - 2
+      before[..left] + [try combined(operator, before[left], before[left + 1])]
+    }
+  }
+}
+
+// A formula has no value if its first terms have none.
+proof fn undefined_from(terms: [Term], count: Int, results: Map<Text, Quantity>) {
+  require 0 <= count <= terms.size
+  claim if operands_after(terms[..count], results) is none {
+    operands_after(terms, results) is none
+  }
+
+  if count < terms.size { undefined_from(terms[..terms.size - 1], count, results) }
+}
+
+spec fn value_of(quantity: Quantity) -> Ratio {
+  Ratio { top: quantity.number.digits.value(), bottom: quantity.divisor() }
+}
+
+// Both operands have a positive `bottom`, and so does the result.
+spec fn combined(operator: Operator, left: Ratio, right: Ratio) -> Ratio? {
+  // Over this common denominator, the operands are a and b.
+  bottom = left.bottom * right.bottom
+  a = left.top * right.bottom
+  b = right.top * left.bottom
+  match operator {
+    :add => Ratio { top: a + b, bottom }
+    :subtract => Ratio { top: a - b, bottom }
+    :multiply => Ratio { top: left.top * right.top, bottom }
+    :divide if b > 0 => Ratio { top: a, bottom: b }
+    :divide if b < 0 => Ratio { top: -a, bottom: -b }
+    :divide => none
+    :least => if a <= b { left } else { right }
+    :greatest => if a >= b { left } else { right }
+  }
+}
 
 pub fn read(edit input: Scanner) -> Formula {
   var terms = List<Term>()
@@ -28,6 +97,7 @@ pub fn read(edit input: Scanner) -> Formula {
 
 fn read_sum(edit input: Scanner, edit terms: List<Term>) {
   max_depth max_nesting + 1
+  claim if succeeds { adds_an_operand(old terms, terms) }
 
   read_product(edit input, edit terms)
   loop {
@@ -45,6 +115,8 @@ fn read_sum(edit input: Scanner, edit terms: List<Term>) {
 }
 
 fn read_product(edit input: Scanner, edit terms: List<Term>) {
+  claim if succeeds { adds_an_operand(old terms, terms) }
+
   read_operand(edit input, edit terms)
   loop {
     operator: Operator = if input.eat_token("*") {
@@ -61,6 +133,8 @@ fn read_product(edit input: Scanner, edit terms: List<Term>) {
 }
 
 fn read_operand(edit input: Scanner, edit terms: List<Term>) {
+  claim if succeeds { adds_an_operand(old terms, terms) }
+
   if input.eat_token("(") {
     read_sum(edit input, edit terms)
     syntax.read_symbol(edit input, ")")
@@ -80,6 +154,8 @@ fn read_operand(edit input: Scanner, edit terms: List<Term>) {
 }
 
 fn read_call(edit input: Scanner, edit terms: List<Term>, operator: Operator) {
+  claim if succeeds { adds_an_operand(old terms, terms) }
+
   syntax.read_symbol(edit input, "(")
   read_sum(edit input, edit terms)
   syntax.read_symbol(edit input, ",")
@@ -127,6 +203,8 @@ table combined_scale(operator: Operator, left: Scale, right: Scale) -> Scale? {
 }
 
 pub fn Formula.evaluate(self, results: Map<Text, Quantity>) -> Fraction {
+  claim if succeeds { @value(results) == result.value() } else { @value(results) is none }
+
   // Nothing stands in for a missing result.
   claim if succeeds {
     every term in @terms {
@@ -135,7 +213,11 @@ pub fn Formula.evaluate(self, results: Map<Text, Quantity>) -> Fraction {
   }
 
   var stack = List<Fraction>()
-  for term in @terms {
+  for done, term in @terms {
+    invariant operands_after(@terms[..done], results) == stack.map(operand => operand.value())
+
+    proof undefined_from(@terms, done + 1, results)
+
     match term {
       :number(number) => stack.push(number.value())
       :lab_result(name) => {
@@ -158,6 +240,9 @@ fn pop_operand<T>(edit stack: List<T>) -> T {
 }
 
 fn Operator.apply(self, left: Fraction, right: Fraction) -> Fraction? {
+  claim combined(self, left.value(), right.value())
+    == if result is some(answer) { some(answer.value()) } else { none }
+
   match self {
     :add => left.plus(right)
     :subtract => left.minus(right)

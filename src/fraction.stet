@@ -5,6 +5,13 @@ import big { Integer }
 pub type Fraction { pub readonly numerator: Integer, pub readonly denominator: Integer }
   claim @denominator.value() > 0
 
+// A fraction as claims see it, with numbers that have no limit.
+pub spec data Ratio { top: Int, bottom: Int }
+
+pub spec fn Fraction.value(self) -> Ratio {
+  Ratio { top: @numerator.value(), bottom: @denominator.value() }
+}
+
 pub fn Fraction.whole(take number: Integer) -> Fraction {
   Fraction { numerator: number, denominator: Integer.from_int(1) }
 }

@@ -95,6 +95,8 @@ spec fn is_charge_for(
   applies = every condition in deduction.conditions { is_met(condition, lot) }
   rate = charge.rate else return not applies and amount == 0
   applies
+    and deduction.rate.value(lot.results) == rate.value()
+    and 0 <= rate.numerator.value() <= rate.denominator.value()
     and 0 <= amount <= basis
     and is_rounded(
       amount,
