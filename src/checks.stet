@@ -1,8 +1,13 @@
 // The checks that a contract has to pass whatever the lot.
 import ./contract { Contract, Deduction, Definition, Meaning, Remainder }
+import ./formula { Formula }
 import ./lot { delivered_name }
 import ./problem { Mistake, Problem, Rejected }
 import ./quantity { percent }
+import ./soundness {
+  is_sound, is_sound_at, is_sound_deduction, is_sound_remainder, meaning_above, position_of,
+  subtracted_to_make, unit_above,
+}
 
 pub const payable_name = "payable"
 
@@ -10,6 +15,7 @@ pub const payable_name = "payable"
 // `index` gives the position of each name's definition.
 pub type CheckedContract { pub readonly contract: Contract, pub readonly index: Map<Text, Int> }
   claim is_index_of(@index, @contract.definitions)
+  claim is_sound(@contract.definitions)
 
   // No name has two meanings.
   claim every at, definition in @contract.definitions {
@@ -49,9 +55,18 @@ fn kind_of(meaning: Meaning) -> Kind {
 
 // The names as they're seen from the definition at index `at`.
 type Scope { definitions: [Definition], first_index: read Map<Text, Int>, at: Int }
+  claim 0 <= @at < @definitions.size
+  claim every name: Text { @first_index.get(name) == position_of(name, @definitions) }
 
 // Reports the first mistake in each definition that has one.
 pub fn check(take contract: Contract) -> CheckedContract {
+  claim if succeeds { identical(result.contract, contract) }
+
+  // A sound contract is only ever rejected for a forgotten percent sign.
+  claim if fails {
+    not is_sound(contract.definitions) or Formula.mixes_scales returned true
+  }
+
   var first_index = Map<Text, Int>(), problems = List<Problem>()
   for at, definition in contract.definitions { _ = first_index.get_or_insert(definition.name, at) }
   for at, definition in contract.definitions {
@@ -67,6 +82,11 @@ pub fn check(take contract: Contract) -> CheckedContract {
 }
 
 fn Scope.check_definition(self, definition: Definition) {
+  claim if succeeds { is_sound_at(definition, @definitions, @at) }
+  claim if fails {
+    not is_sound_at(definition, @definitions, @at) or Formula.mixes_scales returned true
+  }
+
   name = definition.name
   if name == delivered_name or name == payable_name {
     fail Mistake { message: "'{name}' is built in, and can't be defined" }
@@ -85,6 +105,11 @@ fn Scope.check_definition(self, definition: Definition) {
 }
 
 fn Scope.check_deduction(self, deduction: Deduction) {
+  claim if succeeds { is_sound_deduction(deduction, @definitions, @at) }
+  claim if fails {
+    not is_sound_deduction(deduction, @definitions, @at) or Formula.mixes_scales returned true
+  }
+
   @check_weight("the basis '{deduction.basis}'", deduction.basis)
   var percentages = Set<Text>()
   for name in deduction.rate.result_names() {
@@ -107,9 +132,15 @@ fn Scope.check_deduction(self, deduction: Deduction) {
 }
 
 fn Scope.check_remainder(self, remainder: Remainder) {
+  claim succeeds == is_sound_remainder(remainder, @definitions, @at)
+
   @check_weight("'{remainder.start}'", remainder.start)
   var subtracted = Set<Text>()
-  for name in remainder.less {
+  for done, name in remainder.less {
+    invariant every other: Text {
+      remainder.less[..done].count_of(other) == if subtracted.has(other) { 1 } else { 0 }
+    }
+
     _ = @find("'{name}'", name, :deduction)
     if subtracted.has(name) { fail Mistake { message: "'{name}' is subtracted twice" } }
     subtracted.add(name)
@@ -119,8 +150,14 @@ fn Scope.check_remainder(self, remainder: Remainder) {
   // their own lines, and may include a cycle, so this only ever moves up the contract.
   var start: Str = remainder.start, below = @at
   while @first_index.get(start) is some(index) and index < below {
+    invariant every name in remainder.less {
+      subtracted_to_make(remainder.start, @definitions, @at).has(name)
+        == subtracted_to_make(start, @definitions, below).has(name)
+    }
+
     :weight(earlier) = @definitions[index].meaning else return
     if earlier.less.first_where(name => subtracted.has(name)) is some(name) {
+      prove remainder.less.has(name) and subtracted_to_make(start, @definitions, below).has(name)
       fail Mistake { message: "'{name}' was already subtracted to make '{start}'" }
     }
 
@@ -134,6 +171,8 @@ fn Scope.check_weight(self, subject: Str, name: Str) {
 }
 
 fn Scope.unit_of(self, name: Str) -> Text {
+  claim unit_above(name, @definitions, @at) == if succeeds { some(result) } else { none }
+
   :lab_result(unit) =
     @definitions[@find("'{name}'", name, :lab_result)].meaning else panic("`find` checked the kind")
   unit
@@ -142,6 +181,10 @@ fn Scope.unit_of(self, name: Str) -> Text {
 // Returns the index of the definition of `name`, which has to be above this one and of the wanted
 // kind. A message calls it `subject`.
 fn Scope.find(self, subject: Str, name: Str, wanted: Kind) -> Int {
+  claim succeeds
+    == (meaning_above(name, @definitions, @at) is some(meaning) and kind_of(meaning) == wanted)
+  claim if succeeds { position_of(name, @definitions) == result }
+
   index = @first_index.get(name)
     else fail Mistake { message: "{subject} {why_undefined(name, wanted)}" }
 

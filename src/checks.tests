@@ -84,6 +84,11 @@ test "a cycle of weights is reported once" {
     == ["c:5: 'v' is defined later, on line 6"]
 }
 
+test "a weight isn't blamed for a mistake in the one that it starts from" {
+  expect problems_in(["weight u = a", "weight v = u - a"])
+    == ["c:5: 'a' is a deduction, not a weight"]
+}
+
 fn problems_in_rate(rate: Str) -> List<Text> {
   problems_in(["deduct b = {rate} of delivered when wet > 1%"])
 }

@@ -1,0 +1,69 @@
+// What it means for a contract to be sound. This is only for claims: checks.stet does the checking.
+import ./checks { payable_name }
+import ./contract { Deduction, Definition, Meaning, Remainder }
+import ./lot { delivered_name }
+
+// This leaves out the test for a forgotten percent sign, which is a guess at what was meant.
+pub spec fn is_sound(definitions: [Definition]) -> Bool {
+  every at, definition in definitions { is_sound_at(definition, definitions, at) }
+}
+
+pub spec fn is_sound_at(definition: Definition, definitions: [Definition], at: Int) -> Bool {
+  definition.name != delivered_name
+    and definition.name != payable_name
+    and position_of(definition.name, definitions) == at
+    and match definition.meaning {
+      :lab_result(_) => true
+      :deduction(deduction) => is_sound_deduction(deduction, definitions, at)
+      :weight(remainder) => is_sound_remainder(remainder, definitions, at)
+    }
+}
+
+// Its basis and its lab results are defined above it, and each threshold is in its result's unit.
+pub spec fn is_sound_deduction(deduction: Deduction, definitions: [Definition], at: Int) -> Bool {
+  names_weight(deduction.basis, definitions, at)
+    and (every term in deduction.rate.terms {
+      if term is :lab_result(name) { unit_above(name, definitions, at) is not none }
+    })
+    and every condition in deduction.conditions {
+      unit_above(condition.result_name, definitions, at) == condition.threshold.unit
+    }
+}
+
+// It's a weight above it, less deductions above it, and none of them comes off twice.
+pub spec fn is_sound_remainder(remainder: Remainder, definitions: [Definition], at: Int) -> Bool {
+  names_weight(remainder.start, definitions, at) and every name in remainder.less {
+    meaning_above(name, definitions, at) is some(:deduction(_))
+      and remainder.less.count_of(name) == 1
+      and not subtracted_to_make(remainder.start, definitions, at).has(name)
+  }
+}
+
+// All the deductions that separate a weight above `at` from the delivered weight.
+pub spec fn subtracted_to_make(weight: Str, definitions: [Definition], at: Int) -> List<Text> {
+  decreases at
+
+  index = position_of(weight, definitions) else return []
+  if index < at and definitions[index].meaning is :weight(remainder) {
+    return subtracted_to_make(remainder.start, definitions, index) + remainder.less
+  }
+
+  []
+}
+
+pub spec fn names_weight(name: Str, definitions: [Definition], at: Int) -> Bool {
+  name == delivered_name or meaning_above(name, definitions, at) is some(:weight(_))
+}
+
+pub spec fn unit_above(name: Str, definitions: [Definition], at: Int) -> Text? {
+  if meaning_above(name, definitions, at) is some(:lab_result(unit)) { unit } else { none }
+}
+
+pub spec fn meaning_above(name: Str, definitions: [Definition], at: Int) -> Meaning? {
+  index = try position_of(name, definitions)
+  if index < at { definitions[index].meaning } else { none }
+}
+
+pub spec fn position_of(name: Str, definitions: [Definition]) -> Int? {
+  definitions.find_where(definition => definition.name == name)
+}
