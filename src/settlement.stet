@@ -2,6 +2,8 @@
 //
 // Every weight here is a whole count of the same decimal place. A deduction is rounded once, and
 // from then on weights are only subtracted, so they add up exactly.
+part proofs/settlement
+
 import big { Integer }
 import ./availability
 import ./checks { CheckedContract }
@@ -9,6 +11,7 @@ import ./contract { Condition, Deduction, Definition, Meaning, Remainder }
 import ./fraction { Fraction, is_rounded }
 import ./lot { Lot, delivered_name }
 import ./problem { Problem, Rejected }
+import ./soundness { subtracted_to_make }
 
 // There's one figure for each of the contract's definitions, in the same order.
 pub data Settlement {
@@ -63,11 +66,15 @@ spec fn is_remainder(
     figure_named(name, checked, above) is some(:deduction(_))
   }
 
-  taken = remainder.less.sum(name => {
-    if figure_named(name, checked, above) is some(figure) { deducted(figure) } else { 0 }
-  })
+  are_known and weight.value() == start - total_named(remainder.less, checked, above)
+}
 
-  are_known and weight.value() == start - taken
+spec fn total_named(names: [Text], checked: CheckedContract, above: [Figure]) -> Int {
+  names.sum(name => deducted_by(name, checked, above))
+}
+
+spec fn deducted_by(name: Str, checked: CheckedContract, above: [Figure]) -> Int {
+  if figure_named(name, checked, above) is some(figure) { deducted(figure) } else { 0 }
 }
 
 spec fn is_met(condition: Condition, lot: Lot) -> Bool {
@@ -127,6 +134,20 @@ spec fn is_figure_for(
   }
 }
 
+// Whether these are the right figures for the contract's first definitions.
+spec fn are_figures_for(
+  figures: [Figure],
+  checked: CheckedContract,
+  lot: Lot,
+  delivered: Integer,
+  step: Integer,
+) -> Bool {
+  definitions = checked.contract.definitions
+  figures.size <= definitions.size and every at, figure in figures {
+    is_figure_for(figure, definitions[at].meaning, checked, lot, delivered, step, figures[..at])
+  }
+}
+
 pub fn settle(checked: CheckedContract, lot: Lot) -> Settlement {
   // The deductions account for all of the difference, and never leave less than nothing.
   claim if succeeds {
@@ -137,17 +158,16 @@ pub fn settle(checked: CheckedContract, lot: Lot) -> Settlement {
   // Every deduction and weight is worked out from just the figures that it names.
   claim if succeeds {
     result.figures.size == checked.contract.definitions.size
-      and every at, figure in result.figures {
-        is_figure_for(
-          figure,
-          checked.contract.definitions[at].meaning,
-          checked,
-          lot,
-          result.delivered,
-          result.step,
-          result.figures[..at],
-        )
+      and are_figures_for(result.figures, checked, lot, result.delivered, result.step)
+  }
+
+  // No named weight is less than the payable weight, or more than was delivered.
+  claim if succeeds {
+    every figure in result.figures {
+      if figure is :weight(weight) {
+        result.payable.value() <= weight.value() <= result.delivered.value()
       }
+    }
   }
 
   // No lot is settled without every result that a clause names.
@@ -172,11 +192,13 @@ pub fn settle(checked: CheckedContract, lot: Lot) -> Settlement {
   for done, definition in checked.contract.definitions {
     invariant figures.size == done and 0 <= payable.value() <= delivered.value()
     invariant figures.sum(deducted) == delivered.value() - payable.value()
+    invariant are_figures_for(figures, checked, lot, delivered, step)
 
     match definition.meaning {
       :lab_result(_) => figures.push(:lab_result)
       :weight(remainder) => figures.push(:weight(remaining(remainder, checked, delivered, figures)))
       :deduction(deduction) => {
+        proof weight_is_in_range(deduction.basis, figures, checked, lot, delivered, step)
         basis = weight_named(deduction.basis, checked, delivered, figures)
         charge = charge_for(deduction, basis, lot, step, rounding.mode.round) catch refusal {
           fail refusal.rejection(definition)
@@ -187,6 +209,13 @@ pub fn settle(checked: CheckedContract, lot: Lot) -> Settlement {
         figures.push(:deduction(charge))
       }
     }
+  }
+
+  prove every at, figure in figures {
+    if figure is :weight(weight) { payable.value() <= weight.value() <= delivered.value() }
+  } by {
+    name = checked.contract.definitions[at].name
+    weight_is_in_range(name, figures, checked, lot, delivered, step)
   }
 
   Settlement { places, step, delivered, figures, payable }
@@ -229,8 +258,7 @@ fn charge_for(
   step: Integer,
   round: Round,
 ) -> Charge {
-  require not basis.negative  // The contract's check lets no deduction come off a weight twice.
-  proved require step.value() > 0
+  proved require basis.value() >= 0, step.value() > 0
   claim if succeeds {
     result.basis == basis and is_charge_for(result, deduction, lot, step, round)
   }
