@@ -3,9 +3,20 @@ import ./contract { Contract, Deduction, Definition, Remainder }
 import ./lot { Lot }
 import ./problem { Problem }
 
-pub spec fn has_every_result(lot: Lot, definitions: [Definition]) -> Bool {
-  every definition in definitions {
-    if definition.meaning is :deduction(deduction) { has_results_for(lot, deduction) }
+pub spec fn is_available(lot: Lot, contract: Contract) -> Bool {
+  lot.delivered.unit == contract.rounding.unit
+    and every definition in contract.definitions { provides_for(lot, definition) }
+}
+
+spec fn provides_for(lot: Lot, definition: Definition) -> Bool {
+  match definition.meaning {
+    :lab_result(unit) => if lot.results.get(definition.name) is some(measured) {
+      measured.unit == unit
+    } else {
+      true
+    }
+    :deduction(deduction) => has_results_for(lot, deduction)
+    :weight(_) => true
   }
 }
 
@@ -19,7 +30,7 @@ spec fn has_results_for(lot: Lot, deduction: Deduction) -> Bool {
 // Each problem points to a line of the contract. A missing result is reported at each deduction
 // that names it, and at each one whose basis it leaves unknown.
 pub fn problems(contract: Contract, lot: Lot) -> List<Problem> {
-  claim if result.is_empty() { has_every_result(lot, contract.definitions) }
+  claim result.is_empty() == is_available(lot, contract)
 
   var found = List<Problem>()
   unit = contract.rounding.unit
@@ -30,7 +41,12 @@ pub fn problems(contract: Contract, lot: Lot) -> List<Problem> {
 
   // For each deduction or weight that can't be worked out, a missing result that it depends on.
   var blockers = Map<Text, Text>()
-  for definition in contract.definitions {
+  for done, definition in contract.definitions {
+    invariant found.is_empty()
+      == (lot.delivered.unit == unit
+        and every earlier in contract.definitions[..done] { provides_for(lot, earlier) })
+    invariant blockers.is_empty() or not found.is_empty()
+
     name = definition.name
     messages = match definition.meaning {
       :lab_result(expected_unit) => check_unit(name, expected_unit, lot)
@@ -62,6 +78,9 @@ fn check_deduction(
   edit blockers: Map<Text, Text>,
 ) -> List<Text> {
   claim if result.is_empty() { has_results_for(lot, deduction) }
+  claim if has_results_for(lot, deduction) and (old blockers).is_empty() {
+    result.is_empty() and blockers.is_empty()
+  }
 
   var messages = List<Text>()
   if blockers.get(deduction.basis) is some(blocker) {
@@ -78,7 +97,7 @@ fn check_deduction(
 }
 
 fn missing_results(deduction: Deduction, lot: Lot) -> List<Text> {
-  claim if result.is_empty() { has_results_for(lot, deduction) }
+  claim result.is_empty() == has_results_for(lot, deduction)
 
   var missing = List<Text>()
   for condition in deduction.conditions {

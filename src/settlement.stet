@@ -170,9 +170,18 @@ pub fn settle(checked: CheckedContract, lot: Lot) -> Settlement {
     }
   }
 
-  // No lot is settled without every result that a clause names.
+  // No lot is settled without every result that a clause names, or in other units.
+  claim if succeeds { availability.is_available(lot, checked.contract) }
+
+  // A result is never compared with a threshold in another unit.
   claim if succeeds {
-    availability.has_every_result(lot, checked.contract.definitions)
+    every definition in checked.contract.definitions {
+      if definition.meaning is :deduction(deduction) {
+        every condition in deduction.conditions {
+          lot.results.get(condition.result_name)?.unit == condition.threshold.unit
+        }
+      }
+    }
   }
 
   // The delivered weight is the lot's, and the step is the contract's.
