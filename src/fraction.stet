@@ -75,6 +75,28 @@ pub spec fn is_rounded(
   }
 }
 
+pub proof fn negative_is_below_zero(number: Integer) {
+  claim number.negative == (number.value() < 0)
+
+  number.magnitude.equals_by_value(big.Nat.zero())
+}
+
+// No two numbers are both the right rounding.
+pub proof fn rounding_is_unique(
+  a: Int,
+  b: Int,
+  dividend: Int,
+  divisor: Int,
+  step: Int,
+  rounding: Round,
+) {
+  require divisor > 0
+  claim if is_rounded(a, dividend, divisor, step, rounding)
+      and is_rounded(b, dividend, divisor, step, rounding) {
+    a == b
+  }
+}
+
 // Returns this fraction of `amount`, rounded once to a multiple of `step`.
 pub fn Fraction.share_of(self, amount: Integer, step: Integer, rounding: Round) -> Integer {
   proved require step.value() > 0

@@ -22,10 +22,14 @@ pub fn Numeral.value(self) -> Fraction {
 
 pub fn Numeral.hundredths(self) -> Numeral { Numeral { digits: @digits, places: @places + 2 } }
 
+pub spec fn Numeral.scaled_to(self, places: Int) -> Int {
+  @digits.value() * big.power(10, places - @places)
+}
+
 // Counts this number in units of the given decimal place, so that 12.5 is 12500 at three places.
 pub fn Numeral.units(self, places: Size) -> Integer {
   proved require places >= @places
-  claim result.value() == @digits.value() * big.power(10, places - @places)
+  claim result.value() == @scaled_to(places)
 
   @digits.to_integer().mul(power_of_ten(places - @places))
 }

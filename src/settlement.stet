@@ -90,6 +90,16 @@ spec fn is_met(condition: Condition, lot: Lot) -> Bool {
   }
 }
 
+spec fn applies(deduction: Deduction, lot: Lot) -> Bool {
+  every condition in deduction.conditions { is_met(condition, lot) }
+}
+
+spec fn is_within_thresholds(lot: Lot, checked: CheckedContract) -> Bool {
+  every definition in checked.contract.definitions {
+    if definition.meaning is :deduction(deduction) { not applies(deduction, lot) }
+  }
+}
+
 spec fn is_charge_for(
   charge: Charge,
   deduction: Deduction,
@@ -99,9 +109,8 @@ spec fn is_charge_for(
 ) -> Bool {
   amount = charge.amount.value()
   basis = charge.basis.value()
-  applies = every condition in deduction.conditions { is_met(condition, lot) }
-  rate = charge.rate else return not applies and amount == 0
-  applies
+  rate = charge.rate else return not applies(deduction, lot) and amount == 0
+  applies(deduction, lot)
     and deduction.rate.value(lot.results) == rate.value()
     and 0 <= rate.numerator.value() <= rate.denominator.value()
     and 0 <= amount <= basis
@@ -112,6 +121,22 @@ spec fn is_charge_for(
       step.value(),
       round,
     )
+}
+
+// The clause applies, but its rate isn't from 0 to 100%, or is rounded to more than its basis.
+spec fn is_refused(
+  deduction: Deduction,
+  basis: Integer,
+  lot: Lot,
+  step: Integer,
+  round: Round,
+) -> Bool {
+  if not applies(deduction, lot) { return false }
+  rate = deduction.rate.value(lot.results) else return true
+  not 0 <= rate.top <= rate.bottom or any amount: Integer {
+    amount.value() > basis.value()
+      and is_rounded(amount.value(), rate.top * basis.value(), rate.bottom, step.value(), round)
+  }
 }
 
 // Whether `figure` is right for `meaning`, given the figures above it.
@@ -148,17 +173,38 @@ spec fn are_figures_for(
   }
 }
 
-pub fn settle(checked: CheckedContract, lot: Lot) -> Settlement {
-  // The deductions account for all of the difference, and never leave less than nothing.
-  claim if succeeds {
-    result.figures.sum(deducted) == result.delivered.value() - result.payable.value()
-      and 0 <= result.payable.value() <= result.delivered.value()
-  }
+// All the rules for settling a lot.
+pub spec fn is_settlement_of(settled: Settlement, checked: CheckedContract, lot: Lot) -> Bool {
+  Settlement { places, step, delivered, figures, payable } = settled
+  stated_step = checked.contract.rounding.step
 
-  // Every deduction and weight is worked out from just the figures that it names.
-  claim if succeeds {
-    result.figures.size == checked.contract.definitions.size
-      and are_figures_for(result.figures, checked, lot, result.delivered, result.step)
+  // The lot has every result that a clause names, and is in the contract's units.
+  availability.is_available(lot, checked.contract)
+    // The delivered weight is the lot's, and the step is the contract's.
+    and places == max(lot.delivered.number.places, stated_step.places)
+    and delivered.value() == lot.delivered.number.scaled_to(places)
+    and step.value() == stated_step.scaled_to(places)
+    // Every deduction and weight is worked out from just the figures that it names.
+    and figures.size == checked.contract.definitions.size
+    and are_figures_for(figures, checked, lot, delivered, step)
+    // The deductions account for all of the difference, and never leave less than nothing.
+    and figures.sum(deducted) == delivered.value() - payable.value()
+    and 0 <= payable.value() <= delivered.value()
+}
+
+spec fn can_be_settled(checked: CheckedContract, lot: Lot) -> Bool {
+  any settled: Settlement { is_settlement_of(settled, checked, lot) }
+}
+
+pub fn settle(checked: CheckedContract, lot: Lot) -> Settlement {
+  claim if succeeds { is_settlement_of(result, checked, lot) }
+
+  // A lot is only rejected if no figures would meet those rules.
+  claim if fails { not can_be_settled(checked, lot) }
+
+  // A lot that's within every threshold is paid in full.
+  claim if availability.is_available(lot, checked.contract) and is_within_thresholds(lot, checked) {
+    succeeds and result.payable.value() == result.delivered.value()
   }
 
   // No named weight is less than the payable weight, or more than was delivered.
@@ -168,26 +214,6 @@ pub fn settle(checked: CheckedContract, lot: Lot) -> Settlement {
         result.payable.value() <= weight.value() <= result.delivered.value()
       }
     }
-  }
-
-  // No lot is settled without every result that a clause names, or in other units.
-  claim if succeeds { availability.is_available(lot, checked.contract) }
-
-  // A result is never compared with a threshold in another unit.
-  claim if succeeds {
-    every definition in checked.contract.definitions {
-      if definition.meaning is :deduction(deduction) {
-        every condition in deduction.conditions {
-          lot.results.get(condition.result_name)?.unit == condition.threshold.unit
-        }
-      }
-    }
-  }
-
-  // The delivered weight is the lot's, and the step is the contract's.
-  claim if succeeds {
-    result.delivered == lot.delivered.number.units(result.places)
-      and result.step == checked.contract.rounding.step.units(result.places)
   }
 
   problems = availability.problems(checked.contract, lot)
@@ -202,6 +228,7 @@ pub fn settle(checked: CheckedContract, lot: Lot) -> Settlement {
     invariant figures.size == done and 0 <= payable.value() <= delivered.value()
     invariant figures.sum(deducted) == delivered.value() - payable.value()
     invariant are_figures_for(figures, checked, lot, delivered, step)
+    invariant if is_within_thresholds(lot, checked) { payable.value() == delivered.value() }
 
     match definition.meaning {
       :lab_result(_) => figures.push(:lab_result)
@@ -210,12 +237,17 @@ pub fn settle(checked: CheckedContract, lot: Lot) -> Settlement {
         proof weight_is_in_range(deduction.basis, figures, checked, lot, delivered, step)
         basis = weight_named(deduction.basis, checked, delivered, figures)
         charge = charge_for(deduction, basis, lot, step, rounding.mode.round) catch refusal {
+          proof refusal_is_final(deduction, basis, figures, checked, lot, delivered, step)
           fail refusal.rejection(definition)
         }
 
         payable = payable.sub(charge.amount)
-        if payable.negative { fail Refusal.exceeds_delivered.rejection(definition) }
         figures.push(:deduction(charge))
+        if payable.negative {
+          proof fraction.negative_is_below_zero(payable)
+          proof excess_is_final(figures, checked, lot, delivered, step)
+          fail Refusal.exceeds_delivered.rejection(definition)
+        }
       }
     }
   }
@@ -228,6 +260,32 @@ pub fn settle(checked: CheckedContract, lot: Lot) -> Settlement {
   }
 
   Settlement { places, step, delivered, figures, payable }
+}
+
+// A result is never compared with a threshold in another unit.
+pub proof fn units_agree(settled: Settlement, checked: CheckedContract, lot: Lot) {
+  require is_settlement_of(settled, checked, lot)
+  claim every definition in checked.contract.definitions {
+    if definition.meaning is :deduction(deduction) {
+      every condition in deduction.conditions {
+        lot.results.get(condition.result_name)?.unit == condition.threshold.unit
+      }
+    }
+  }
+}
+
+// The rules leave no choice, so `settle` gives the only settlement that meets them.
+pub proof fn settlement_is_unique(
+  a: Settlement,
+  b: Settlement,
+  checked: CheckedContract,
+  lot: Lot,
+) {
+  require is_settlement_of(a, checked, lot), is_settlement_of(b, checked, lot)
+  claim a == b
+
+  settlement_starts_with(a, b.figures, checked, lot, b.delivered, b.step)
+  a.payable.equals_by_value(b.payable)
 }
 
 fn weight_named(
@@ -272,6 +330,8 @@ fn charge_for(
     result.basis == basis and is_charge_for(result, deduction, lot, step, round)
   }
 
+  claim if fails { is_refused(deduction, basis, lot, step, round) }
+
   // The rate is only evaluated if the clause applies, so a condition can guard a division.
   if not deduction.conditions.all(condition => holds(condition, lot)) {
     return Charge { basis, rate: none, amount: Integer.from_int(0) }
@@ -284,6 +344,7 @@ fn charge_for(
     }
   }
 
+  proof fraction.negative_is_below_zero(rate.numerator)
   if rate.numerator.negative { fail Refusal.negative_rate }
   if rate.numerator.compare(rate.denominator) > 0 { fail Refusal.rate_above_whole }
   amount = rate.share_of(basis, step, round)

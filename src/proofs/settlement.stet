@@ -90,3 +90,175 @@ proof fn last_figure_adds(names: [Text], figures: [Figure], checked: CheckedCont
 
   if not names.is_empty() { last_figure_adds(names[..names.size - 1], figures, checked) }
 }
+
+// Any settlement begins with the figures so far, so there's none if the next clause is refused.
+proof fn refusal_is_final(
+  deduction: Deduction,
+  basis: Integer,
+  figures: [Figure],
+  checked: CheckedContract,
+  lot: Lot,
+  delivered: Integer,
+  step: Integer,
+) {
+  spec round = checked.contract.rounding.mode.round
+
+  require is_start_of_settlement(figures, checked, lot, delivered, step)
+  require figures.size < checked.contract.definitions.size
+  require identical(checked.contract.definitions[figures.size].meaning, :deduction(deduction))
+  require weight_of(deduction.basis, checked, delivered, figures) == basis.value()
+  require is_refused(deduction, basis, lot, step, round)
+
+  claim not can_be_settled(checked, lot)
+
+  prove every settled: Settlement { not is_settlement_of(settled, checked, lot) } by {
+    if is_settlement_of(settled, checked, lot) {
+      settlement_starts_with(settled, figures, checked, lot, delivered, step)
+      if settled.figures[figures.size] is :deduction(charge) {
+        prove charge.basis.value() == basis.value()
+          and is_charge_for(charge, deduction, lot, step, round)
+        charge_is_not_refused(charge, deduction, basis, lot, step, round)
+      }
+    }
+  }
+}
+
+// Later deductions can't be negative, so there's none if those so far are too much already.
+proof fn excess_is_final(
+  figures: [Figure],
+  checked: CheckedContract,
+  lot: Lot,
+  delivered: Integer,
+  step: Integer,
+) {
+  require is_start_of_settlement(figures, checked, lot, delivered, step)
+  require figures.sum(deducted) > delivered.value()
+  claim not can_be_settled(checked, lot)
+
+  prove every settled: Settlement { not is_settlement_of(settled, checked, lot) } by {
+    if is_settlement_of(settled, checked, lot) {
+      settlement_starts_with(settled, figures, checked, lot, delivered, step)
+      prove every figure in settled.figures { deducted(figure) >= 0 }
+      prove settled.figures[..figures.size].sum(deducted) <= settled.figures.sum(deducted)
+    }
+  }
+}
+
+spec fn is_start_of_settlement(
+  figures: [Figure],
+  checked: CheckedContract,
+  lot: Lot,
+  delivered: Integer,
+  step: Integer,
+) -> Bool {
+  stated_step = checked.contract.rounding.step
+  places = max(lot.delivered.number.places, stated_step.places)
+  delivered.value() == lot.delivered.number.scaled_to(places)
+    and step.value() == stated_step.scaled_to(places)
+    and are_figures_for(figures, checked, lot, delivered, step)
+}
+
+proof fn settlement_starts_with(
+  settled: Settlement,
+  figures: [Figure],
+  checked: CheckedContract,
+  lot: Lot,
+  delivered: Integer,
+  step: Integer,
+) {
+  require is_settlement_of(settled, checked, lot)
+  require is_start_of_settlement(figures, checked, lot, delivered, step)
+  claim settled.delivered == delivered and settled.step == step
+  claim settled.figures[..figures.size] == figures
+
+  delivered.equals_by_value(settled.delivered)
+  step.equals_by_value(settled.step)
+  figures_are_unique(figures, settled.figures, checked, lot, delivered, step)
+}
+
+proof fn charge_is_not_refused(
+  charge: Charge,
+  deduction: Deduction,
+  basis: Integer,
+  lot: Lot,
+  step: Integer,
+  round: Round,
+) {
+  require charge.basis.value() == basis.value(), is_charge_for(charge, deduction, lot, step, round)
+  claim not is_refused(deduction, basis, lot, step, round)
+
+  rate = deduction.rate.value(lot.results) else return
+  if charge.rate is none { return }
+  dividend = rate.top * basis.value()
+  prove every amount: Integer {
+    if is_rounded(amount.value(), dividend, rate.bottom, step.value(), round) {
+      amount.value() == charge.amount.value()
+    }
+  } by {
+    fraction.rounding_is_unique(
+      amount.value(),
+      charge.amount.value(),
+      dividend,
+      rate.bottom,
+      step.value(),
+      round,
+    )
+  }
+}
+
+proof fn figures_are_unique(
+  first: [Figure],
+  all: [Figure],
+  checked: CheckedContract,
+  lot: Lot,
+  delivered: Integer,
+  step: Integer,
+) {
+  require first.size <= all.size
+  require are_figures_for(first, checked, lot, delivered, step)
+  require are_figures_for(all, checked, lot, delivered, step)
+  claim first == all[..first.size]
+
+  if first.is_empty() { return }
+  at = first.size - 1
+  figures_are_unique(first[..at], all, checked, lot, delivered, step)
+  match (checked.contract.definitions[at].meaning, first[at], all[at]) {
+    (:weight(_), :weight(a), :weight(b)) => a.equals_by_value(b)
+    (:deduction(deduction), :deduction(a), :deduction(b)) =>
+      charge_is_unique(a, b, deduction, lot, step, checked.contract.rounding.mode.round)
+    else => {}
+  }
+
+  prove first[at] == all[at]
+}
+
+proof fn charge_is_unique(
+  a: Charge,
+  b: Charge,
+  deduction: Deduction,
+  lot: Lot,
+  step: Integer,
+  round: Round,
+) {
+  require a.basis.value() == b.basis.value()
+  require is_charge_for(a, deduction, lot, step, round),
+    is_charge_for(b, deduction, lot, step, round)
+  claim a == b
+
+  if (a.rate, b.rate) is (some(rate), some(other)) {
+    rate.numerator.equals_by_value(other.numerator)
+    rate.denominator.equals_by_value(other.denominator)
+    dividend = rate.numerator.value() * a.basis.value()
+    fraction.rounding_is_unique(
+      a.amount.value(),
+      b.amount.value(),
+      dividend,
+      rate.denominator.value(),
+      step.value(),
+      round,
+    )
+  }
+
+  a.basis.equals_by_value(b.basis)
+  a.amount.equals_by_value(b.amount)
+}
