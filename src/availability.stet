@@ -20,7 +20,7 @@ spec fn provides_for(lot: Lot, definition: Definition) -> Bool {
   }
 }
 
-spec fn has_results_for(lot: Lot, deduction: Deduction) -> Bool {
+pub spec fn has_results_for(lot: Lot, deduction: Deduction) -> Bool {
   (every condition in deduction.conditions { lot.results.has(condition.result_name) })
     and every term in deduction.rate.terms {
       if term is :lab_result(name) { lot.results.has(name) }

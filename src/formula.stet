@@ -1,6 +1,7 @@
 // The formula for a deduction's rate, such as `(moisture - 12%) / (100% - 12%)`.
 import scan { Scanner }
 import ./fraction { Fraction, Ratio }
+import ./numeral { Numeral }
 import ./problem { Mistake }
 import ./quantity { Quantity, percent }
 import ./syntax
@@ -23,6 +24,14 @@ spec fn operand_count(terms: [Term]) -> Int? {
   before = try operand_count(terms[..terms.size - 1])
   if last is not :apply(_) { return before + 1 }
   if before >= 2 { before - 1 } else { none }
+}
+
+// An operator that lacks an operand spoils all that follows it.
+proof fn short_from(terms: [Term], count: Int) {
+  require 0 <= count <= terms.size
+  claim if operand_count(terms[..count]) is none { operand_count(terms) is none }
+
+  if count < terms.size { short_from(terms[..terms.size - 1], count) }
 }
 
 spec fn adds_an_operand(before: [Term], after: [Term]) -> Bool {
@@ -205,6 +214,12 @@ table combined_scale(operator: Operator, left: Scale, right: Scale) -> Scale? {
 pub fn Formula.evaluate(self, results: Map<Text, Quantity>) -> Fraction {
   claim if succeeds { @value(results) == result.value() } else { @value(results) is none }
 
+  claim if fails Undefined.missing_result(name) {
+    not results.has(name) and @terms.has(:lab_result(name))
+  }
+
+  claim never panics except ["deep recursion", Numeral.hundredths]
+
   // Nothing stands in for a missing result.
   claim if succeeds {
     every term in @terms {
@@ -216,6 +231,9 @@ pub fn Formula.evaluate(self, results: Map<Text, Quantity>) -> Fraction {
   for done, term in @terms {
     invariant operands_after(@terms[..done], results) == stack.map(operand => operand.value())
 
+    invariant operand_count(@terms[..done]) == stack.size
+
+    proof short_from(@terms, done + 1)
     proof undefined_from(@terms, done + 1, results)
 
     match term {

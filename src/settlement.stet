@@ -10,6 +10,7 @@ import ./checks { CheckedContract }
 import ./contract { Condition, Deduction, Definition, Meaning, Remainder }
 import ./fraction { Fraction, is_rounded }
 import ./lot { Lot, delivered_name }
+import ./numeral { Numeral }
 import ./problem { Problem, Rejected }
 import ./soundness { subtracted_to_make }
 
@@ -62,11 +63,12 @@ spec fn is_remainder(
   above: [Figure],
 ) -> Bool {
   start = weight_of(remainder.start, checked, delivered, above) else return false
-  are_known = every name in remainder.less {
-    figure_named(name, checked, above) is some(:deduction(_))
-  }
+  are_deductions(remainder.less, checked, above)
+    and weight.value() == start - total_named(remainder.less, checked, above)
+}
 
-  are_known and weight.value() == start - total_named(remainder.less, checked, above)
+spec fn are_deductions(names: [Text], checked: CheckedContract, above: [Figure]) -> Bool {
+  every name in names { figure_named(name, checked, above) is some(:deduction(_)) }
 }
 
 spec fn total_named(names: [Text], checked: CheckedContract, above: [Figure]) -> Int {
@@ -216,6 +218,10 @@ pub fn settle(checked: CheckedContract, lot: Lot) -> Settlement {
     }
   }
 
+  // It always ends with one or the other. `hundredths` could only overflow at 2^56 decimal places.
+  claim terminates
+  claim never panics except ["deep recursion", Numeral.hundredths]
+
   problems = availability.problems(checked.contract, lot)
   if not problems.is_empty() { fail Rejected { problems } }
 
@@ -229,6 +235,8 @@ pub fn settle(checked: CheckedContract, lot: Lot) -> Settlement {
     invariant figures.sum(deducted) == delivered.value() - payable.value()
     invariant are_figures_for(figures, checked, lot, delivered, step)
     invariant if is_within_thresholds(lot, checked) { payable.value() == delivered.value() }
+
+    proof sources_are_known(figures, checked, lot, delivered, step)
 
     match definition.meaning {
       :lab_result(_) => figures.push(:lab_result)
@@ -294,6 +302,7 @@ fn weight_named(
   delivered: Integer,
   above: [Figure],
 ) -> Integer {
+  proved require weight_of(name, checked, delivered, above) is not none
   claim weight_of(name, checked, delivered, above) == result.value()
 
   if name == delivered_name { return delivered }
@@ -307,6 +316,8 @@ fn remaining(
   delivered: Integer,
   above: [Figure],
 ) -> Integer {
+  proved require weight_of(remainder.start, checked, delivered, above) is not none
+  proved require are_deductions(remainder.less, checked, above)
   claim is_remainder(result, remainder, checked, delivered, above)
 
   var left = weight_named(remainder.start, checked, delivered, above)
@@ -326,6 +337,7 @@ fn charge_for(
   round: Round,
 ) -> Charge {
   proved require basis.value() >= 0, step.value() > 0
+  proved require availability.has_results_for(lot, deduction)
   claim if succeeds {
     result.basis == basis and is_charge_for(result, deduction, lot, step, round)
   }

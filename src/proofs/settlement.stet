@@ -1,6 +1,28 @@
 // The lemmas behind the claims on `settle`.
 part of settlement
 
+// The weight and the deductions that the next definition names have their figures already.
+proof fn sources_are_known(
+  figures: [Figure],
+  checked: CheckedContract,
+  lot: Lot,
+  delivered: Integer,
+  step: Integer,
+) {
+  spec definitions = checked.contract.definitions
+
+  require figures.size < definitions.size, are_figures_for(figures, checked, lot, delivered, step)
+
+  claim match definitions[figures.size].meaning {
+    :lab_result(_) => true
+    :deduction(deduction) => weight_of(deduction.basis, checked, delivered, figures) is not none
+    :weight(remainder) => weight_of(remainder.start, checked, delivered, figures) is not none
+      and are_deductions(remainder.less, checked, figures)
+  }
+
+  prove soundness.is_sound_at(definitions[figures.size], definitions, figures.size)
+}
+
 // A weight is the delivered one less some of the deductions, each taken once. So it's at least what
 // all of them leave.
 proof fn weight_is_in_range(
