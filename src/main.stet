@@ -45,7 +45,7 @@ fn settle(contract_file: cli.File, lot_file: cli.File) -> Text {
     fail rejection(contract_file, rejected)
   }
 
-  statement.format(checked.contract, measured, settled)
+  statement.format(checked, measured, settled)
 }
 
 fn run(command: Command) {

@@ -255,7 +255,7 @@ fn actual(case: Case) -> Outcome {
   parsed = contract.parse(case.contract_text())
   text = {
     checked = checks.check(parsed)
-    statement.format(checked.contract, measured, settlement.settle(checked, measured))
+    statement.format(checked, measured, settlement.settle(checked, measured))
   } catch rejected {
     first = rejected.problems[0]
     reason = Reason.all.first_where(reason => first.message.contains(reason.words))
@@ -303,7 +303,7 @@ test "damaged input is settled or rejected, and never crashes" (
   checked = checks.check(contract.parse(terms.utf8_lossy())) catch _ { return }
   measured = lot.parse(results.utf8_lossy()) catch _ { return }
   settled = settlement.settle(checked, measured) catch _ { return }
-  expect statement.format(checked.contract, measured, settled).contains("\npayable ")
+  expect statement.format(checked, measured, settled).contains("\npayable ")
 }
 
 const pepper_contract: [u8] = embed "../examples/pepper.contract"

@@ -36,7 +36,7 @@ table Refusal         | reason: Str {
   exceeds_delivered   | "takes the deductions past the delivered weight"
 }
 
-spec fn deducted(figure: Figure) -> Int {
+pub spec fn deducted(figure: Figure) -> Int {
   if figure is :deduction(charge) { charge.amount.value() } else { 0 }
 }
 
@@ -209,15 +209,6 @@ pub fn settle(checked: CheckedContract, lot: Lot) -> Settlement {
     succeeds and result.payable.value() == result.delivered.value()
   }
 
-  // No named weight is less than the payable weight, or more than was delivered.
-  claim if succeeds {
-    every figure in result.figures {
-      if figure is :weight(weight) {
-        result.payable.value() <= weight.value() <= result.delivered.value()
-      }
-    }
-  }
-
   // It always ends with one or the other. `hundredths` could only overflow at 2^56 decimal places.
   claim terminates
   claim never panics except ["deep recursion", Numeral.hundredths]
@@ -260,14 +251,23 @@ pub fn settle(checked: CheckedContract, lot: Lot) -> Settlement {
     }
   }
 
-  prove every at, figure in figures {
-    if figure is :weight(weight) { payable.value() <= weight.value() <= delivered.value() }
+  Settlement { places, step, delivered, figures, payable }
+}
+
+// No deduction is negative or more than its basis, and no named weight is less than the payable
+// weight or more than was delivered.
+pub proof fn figures_are_in_range(settled: Settlement, checked: CheckedContract, lot: Lot) {
+  require is_settlement_of(settled, checked, lot)
+  claim every at, figure in settled.figures {
+    match figure {
+      :lab_result => true
+      :deduction(charge) => 0 <= charge.amount.value() <= charge.basis.value()
+      :weight(weight) => settled.payable.value() <= weight.value() <= settled.delivered.value()
+    }
   } by {
     name = checked.contract.definitions[at].name
-    weight_is_in_range(name, figures, checked, lot, delivered, step)
+    weight_is_in_range(name, settled.figures, checked, lot, settled.delivered, settled.step)
   }
-
-  Settlement { places, step, delivered, figures, payable }
 }
 
 // A result is never compared with a threshold in another unit.
