@@ -20,6 +20,9 @@ Options is cli.Cli { command as "COMMAND" }
 
 type Failure = rejected(messages: List<Text>) | read_failed(Text) | write_failed(Text)
 
+// Nothing else writes to standard output, apart from the help.
+claim never uses Stdout except [run, cli.read, cli.report]
+
 fn rejection(file: cli.File, rejected: Rejected) -> Failure {
   :rejected(rejected.problems.map(problem => problem.describe(file.text())))
 }
@@ -39,6 +42,19 @@ fn load_lot(file: cli.File) -> Lot {
 }
 
 fn settle(contract_file: cli.File, lot_file: cli.File) -> Text {
+  // The text is the statement for what was read from these two files.
+  claim if succeeds {
+    any statement.format(checked, measured, _) returned text {
+      text == result
+        and (any load_contract(file) returned loaded {
+          identical(file, contract_file) and identical(loaded, checked)
+        })
+        and any load_lot(file) returned loaded {
+          identical(file, lot_file) and identical(loaded, measured)
+        }
+    }
+  }
+
   checked = load_contract(contract_file)
   measured = load_lot(lot_file)
   settled = settlement.settle(checked, measured) catch rejected {
@@ -49,6 +65,19 @@ fn settle(contract_file: cli.File, lot_file: cli.File) -> Text {
 }
 
 fn run(command: Command) {
+  // What `settle` prints is its whole statement and nothing else.
+  claim if succeeds and command is :settle(contract_file, lot_file) {
+    any settle(terms, measured) returned text {
+      identical(terms, contract_file)
+        and identical(measured, lot_file)
+        and io.printed() == text.bytes
+    }
+  }
+
+  // A rejection prints nothing there, and is never hidden.
+  claim if fails :rejected(_) { io.printed() == "".bytes }
+  claim if succeeds { checks.check returned _ and settlement.settle never failed }
+
   output = match command {
     :settle(contract_file, lot_file) => settle(contract_file, lot_file)
     :check(contract_file) => {

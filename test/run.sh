@@ -30,6 +30,13 @@ sed 's/ of cleaned//' "$examples/pepper.contract" > no-basis
 expect_exit 1 "$PROGRAM" check no-basis
 expect_text err "no-basis:11: deduction 'drying' states no basis"
 
+# A statement that couldn't be written mustn't pass for a settled lot.
+if [ -c /dev/full ]; then
+  expect_exit 3 sh -c '"$@" > /dev/full' sh \
+    "$PROGRAM" settle "$examples/pepper.contract" "$examples/pepper.lot"
+  expect_text err 'the output is incomplete'
+fi
+
 expect_exit 2 "$PROGRAM" check missing
 expect_text err 'no such file or folder'
 
