@@ -29,6 +29,29 @@ test "a missing result rejects every basis that depends on it, even under a thre
   ]
 }
 
+test "a missing result is traced through every kind of step, and no further" {
+  chain = contract.parse("""
+    round to 1 kg up
+    result stones in %
+    result wet in %
+    deduct known = 1% of delivered when wet > 1%
+    deduct unknown = stones of delivered when wet > 1%
+    weight cleaned = delivered - known - unknown
+    weight renamed = cleaned
+    deduct a = 1% of renamed when wet > 1%
+    weight after_a = delivered - a
+    deduct b = 1% of after_a when wet > 1%
+    weight apart = delivered - known
+    deduct c = 1% of apart when wet > 1%
+    """)
+  expect problems(chain, lot.parse("delivered = 9 kg\nwet = 2%")).map(found => found.describe("c"))
+    == [
+      "c:5: deduction 'unknown' needs the lab result 'stones', which the lot doesn't give",
+      "c:8: the basis 'renamed' depends on the missing lab result 'stones'",
+      "c:10: the basis 'after_a' depends on the missing lab result 'stones'",
+    ]
+}
+
 test "a result is needed even if only the rate of an idle clause names it" {
   expect problems_with(["delivered = 9 kg", "stones = 0%", "wet = 0%"])
     == ["c:10: deduction 'weak' needs the lab result 'oil', which the lot doesn't give"]

@@ -100,6 +100,11 @@ test "a forgotten percent sign is caught" {
     == ["c:5: the rate mixes a percentage with a plain number: is a % missing?"]
 }
 
+test "a ratio doesn't hide a forgotten percent sign" {
+  expect problems_in_rate(each("oil / 100 + wet - 12", "wet + oil / 100 - 12"))
+    == ["c:5: the rate mixes a percentage with a plain number: is a % missing?"]
+}
+
 test "a ratio may meet a percentage or a plain number" {
   rate = each("min(wet / 88%, 5%)", "1 - 88% / (100% - wet)", "oil / 100 + 1%", "(2 - oil) * 1%")
   expect problems_in_rate(rate) == []

@@ -41,6 +41,12 @@ test "the rounding has to be stated, once and in full" {
     == ["expected one of half_up, half_down, half_even, up, down, but found the end of the line"]
 }
 
+test "a keyword can't be defined" {
+  name = each("round", "result", "deduct", "weight", "of", "when", "and", "min", "max")
+  expect problems_in_line("result {name} in %")
+    == ["expected a name for the lab result, but found '{name}'"]
+}
+
 test "a comment can't hide a clause behind an unusual line break" {
   comment = each("# drying", "#", "result a in % # by oven")
   line_break = each("\r", "\u{b}", "\u{c}", "\u{85}", "\u{2028}", "\u{2029}")

@@ -24,6 +24,11 @@ test "a value that isn't a plain number is never guessed at" {
     == ["lot:1: expected a number such as 12 or 0.5, but found '{value}'"]
 }
 
+test "a result can't be given twice, even with the same value" {
+  expect problems_in("delivered = 1 kg\nwet = 12%\nwet = {each("12", "13")}%")
+    == ["lot:3: 'wet' is given twice"]
+}
+
 test "every bad line is reported" {
   text = "delivered = 1 kg\ndelivered = 2 kg\na =\nb = 3\nc = 12 500 kg\nd 4%\ne = 1e3 kg\n5%"
   expect problems_in(text) == [

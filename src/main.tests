@@ -57,6 +57,23 @@ test "a clause's conditions are all shown if they hold, and otherwise the first 
   })
 }
 
+test "the statement is in the contract's unit" with scenarios {
+  expected = """
+                    deducted lb  weight lb
+    delivered                          900
+    total deducted            0
+    payable                            900
+
+    Each deduction is rounded to a multiple of 5 lb, always up.
+
+    """
+  with_tool(() => {
+    write_file("contract", "round to 5 lb up")
+    write_file("lot", "delivered = 900 lb")
+    expect run_command("settle contract lot") == CommandResult { stdout: expected }
+  })
+}
+
 test "a lot with a missing result gets no figures at all" with scenarios {
   with_tool(() => {
     write_file("lot", "delivered = 100 kg\nforeign_matter = 2%\nvolatile_oil = 3 ml/100g")
