@@ -42,6 +42,7 @@ pub fn problems(contract: Contract, lot: Lot) -> List<Problem> {
   // For each deduction or weight that can't be worked out, a missing result that it depends on.
   var blockers = Map<Text, Text>()
   for done, definition in contract.definitions {
+    // Nothing has been found if, and only if, the lot has all that's been needed so far.
     invariant found.is_empty()
       == (lot.delivered.unit == unit
         and every earlier in contract.definitions[..done] { provides_for(lot, earlier) })

@@ -157,7 +157,6 @@ fn Scope.check_remainder(self, remainder: Remainder) {
 
     :weight(earlier) = @definitions[index].meaning else return
     if earlier.less.first_where(name => subtracted.has(name)) is some(name) {
-      prove remainder.less.has(name) and subtracted_to_make(start, @definitions, below).has(name)
       fail Mistake { message: "'{name}' was already subtracted to make '{start}'" }
     }
 

@@ -60,7 +60,6 @@ pub fn format_units(units: Integer, places: Size) -> Text {
   digits = units.magnitude.decimal().pad_start(places + 1, '0')
   proof fraction.negative_is_below_zero(units)
   proof padded_reads_back(units.magnitude.value(), places + 1)
-  proof point_reads_back(digits, places)
   if places == 0 { return "{sign}{digits}" }
   point = digits.size - places
   "{sign}{digits[..point]}.{digits[point..]}"
@@ -74,18 +73,9 @@ proof fn padded_reads_back(number: Int, width: Int) {
   spec padded = decimal(number).pad_start(width, '0')
   claim are_digits(padded) and value_of_digits(padded, 10) == number
 
-  decimal_back(number)
   zeros_add_nothing(width - decimal(number).char_count(), decimal(number))
 }
 
 proof fn zeros_add_nothing(zeros: Int, digits: [u8]) {
   claim value_of_digits(repeated_byte('0', zeros) + digits, 10) == value_of_digits(digits, 10)
-}
-
-proof fn point_reads_back(digits: [u8], places: Int) {
-  require are_digits(digits), 0 <= places < digits.size
-
-  spec point = digits.size - places
-  spec text = if places == 0 { digits } else { digits[..point] + ['.'] + digits[point..] }
-  claim units_in(text, places) == value_of_digits(digits, 10)
 }

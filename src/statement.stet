@@ -110,8 +110,6 @@ fn table_rows(checked: CheckedContract, lot: Lot, settled: Settlement) -> List<L
   rows.push(["", "deducted {unit}", "weight {unit}"])
   rows.push([delivered_name, "", format_units(settled.delivered, places)])
   for at, definition in checked.contract.definitions {
-    invariant rows.size >= 2
-      and shows(rows[1], delivered_name, weight_column, settled.delivered.value(), places)
     invariant shows_figures(rows[2..], checked.contract.definitions, settled.figures[..at], places)
     invariant total.value() == settled.figures[..at].sum(settlement.deducted)
     invariant total_shown(rows[2..], places) == total.value()

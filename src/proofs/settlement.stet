@@ -19,8 +19,6 @@ proof fn sources_are_known(
     :weight(remainder) => weight_of(remainder.start, checked, delivered, figures) is not none
       and are_deductions(remainder.less, checked, figures)
   }
-
-  prove soundness.is_sound_at(definitions[figures.size], definitions, figures.size)
 }
 
 // A weight is the delivered one less some of the deductions, each taken once. So it's at least what
@@ -45,7 +43,6 @@ proof fn weight_is_in_range(
     subtracted_at_most_once(other, name, figures.size, checked)
   }
 
-  prove every figure in figures { deducted(figure) >= 0 }
   some_are_at_most_all(subtracted, figures, checked)
 }
 
@@ -65,17 +62,12 @@ proof fn weight_is_delivered_less(
     weight == delivered.value() - total_named(subtracted, checked, figures)
   }
 
-  position_is_indexed(name, checked)
   index = checked.index.get(name) else return
   if index < at and checked.contract.definitions[index].meaning is :weight(remainder) {
     weight_is_delivered_less(remainder.start, index, figures, checked, lot, delivered, step)
     prove total_named(remainder.less, checked, figures[..index])
       == total_named(remainder.less, checked, figures)
   }
-}
-
-proof fn position_is_indexed(name: Str, checked: CheckedContract) {
-  claim soundness.position_of(name, checked.contract.definitions) == checked.index.get(name)
 }
 
 proof fn subtracted_at_most_once(deduction: Text, weight: Str, at: Int, checked: CheckedContract) {
@@ -137,8 +129,6 @@ proof fn refusal_is_final(
     if is_settlement_of(settled, checked, lot) {
       settlement_starts_with(settled, figures, checked, lot, delivered, step)
       if settled.figures[figures.size] is :deduction(charge) {
-        prove charge.basis.value() == basis.value()
-          and is_charge_for(charge, deduction, lot, step, round)
         charge_is_not_refused(charge, deduction, basis, lot, step, round)
       }
     }
@@ -250,8 +240,6 @@ proof fn figures_are_unique(
       charge_is_unique(a, b, deduction, lot, step, checked.contract.rounding.mode.round)
     else => {}
   }
-
-  prove first[at] == all[at]
 }
 
 proof fn charge_is_unique(
