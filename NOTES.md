@@ -18,6 +18,8 @@
 4. A deduction is its exact rate times its basis, rounded once, in the way that the contract states.
 5. A lot that's within a clause's threshold loses nothing by that clause.
 6. No deduction is negative or more than its basis, and the payable weight is never below zero.
+7. A lot is only settled in the contract's units.
+8. A contract and a lot with no fault are always settled.
 
 ## Other rules
 - A number is digits with an optional point between them. A sign, an exponent, a comma or a value

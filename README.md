@@ -77,19 +77,51 @@ Each statement takes one line, and a name has to be defined above the lines that
 NOTES.md has the finer rules.
 
 ## What's proved, and what's tested
-Proved, for every contract and lot that's settled, once they've been read:
+The proofs begin with a contract and a lot that have been read, and end with the cells of the
+statement's table. They rely on the claims of Stet's own libraries.
+
+**Proved of `check`** (src/soundness.stet has the rules)
+- In a contract that passes, no name has two meanings. Every basis is the delivered weight or a
+  weight defined above it, and every other name is defined above its use, as the right kind of
+  thing. Each threshold is in its result's unit, and no deduction comes off a weight twice.
+- A contract that meets those rules, and doesn't define `delivered` or `payable`, is rejected only
+  if the test for a forgotten `%` objects. That test is itself only tested.
+
+**Proved of every lot that's settled** (`is_settlement_of` in src/settlement.stet has the rules)
+- The lot gives every lab result that any clause names. Its weight and its declared results are in
+  the contract's units.
+- A clause whose conditions don't all hold deducts nothing. Otherwise its rate is the exact value of
+  its formula, and is from 0 to 100%. It deducts that rate times the weight that it names, rounded
+  once, to the contract's step and in its mode.
+- No deduction is negative or more than its basis.
+- Each named weight is the weight that it starts from, less the deductions that it lists. It lies
+  between the payable weight and the delivered one, so a basis is never negative.
 - The deductions add up to the delivered weight less the payable weight, which is never below zero.
-- Each deduction is taken on the weight that it names: the delivered weight, or one defined above it.
-  A contract with any other basis doesn't pass `check`.
-- Each named weight is the weight that it starts from, less the deductions that it lists.
-- The lot gives every lab result that any clause names.
-- A clause whose conditions don't all hold deducts nothing. Otherwise it deducts its rate times its
-  basis, rounded once to the contract's step, and that's neither negative nor more than the basis.
 
-Only tested, by examples, against a plain model, and against Python's fractions on 3,000 clauses:
-- Reading the files, which includes rejecting a deduction that states no basis, and taking each
-  rounding mode's name for the right mode.
-- Working out a rate from its formula, and printing the figures.
-- That sound contracts and lots are accepted, and the other reasons for rejecting one.
+**Proved of which lots are settled**, under a contract that has passed `check`
+- A lot is rejected only if no figures would meet the rules above, and only one set of figures can.
+- A lot that has its results and the right units, and to which no clause applies, is paid in full.
+- Working out the figures always ends in a settlement or a rejection. It can't crash, short of
+  running out of memory or stack, or meeting a percentage with about 2^56 decimal places.
 
-Checked at run time: a basis is never negative.
+**Proved of what's printed**
+- The table has a row for each deduction and named weight, in the contract's order and under its own
+  name. The digits in those rows, and in the delivered and payable ones, are the settled figures.
+- Read as decimals, the deductions in the table add up to its total, and that's its delivered weight
+  less its payable weight.
+- When `settle` succeeds, its standard output is just the statement for the contract and lot that it
+  read. A rejection prints nothing there.
+
+**Only tested**
+- Reading the files. That includes rejecting a deduction that states no basis, and the precedence of
+  a formula's operators. Two parts are proved: a string of digits is read as the number that it
+  spells, and every operator in a formula has its operands.
+- Laying the cells out in columns, the heading, the note on rounding, and the explanation beside
+  each figure, including the rate that it shows.
+- The test for a forgotten `%`.
+- What a rejection says, including which bases depend on a missing result, and the exit codes.
+- That reading, checking and printing never crash.
+
+The tests are examples, damaged files, a plain model and Python's fractions on 3,000 clauses. The
+model is compared on thousands of drawn contracts and lots that use all of the language. It checks
+every word of a statement, and the line and reason of a rejection's first problem.
