@@ -105,6 +105,12 @@ test "a ratio doesn't hide a forgotten percent sign" {
     == ["c:5: the rate mixes a percentage with a plain number: is a % missing?"]
 }
 
+test "a product doesn't hide a forgotten percent sign" {
+  rate = each("min((2.0 - oil) * 5, 3%)", "min((wet - 12%) * 50%, 3)", "min(oil / 2 * 5%, 3)")
+  expect problems_in_rate(rate)
+    == ["c:5: the rate mixes a percentage with a plain number: is a % missing?"]
+}
+
 test "a ratio may meet a percentage or a plain number" {
   rate = each("min(wet / 88%, 5%)", "1 - 88% / (100% - wet)", "oil / 100 + 1%", "(2 - oil) * 1%")
   expect problems_in_rate(rate) == []
