@@ -73,7 +73,7 @@ pub fn draw(seed: u64) -> Case {
   }
 }
 
-fn pick<T: Copy>(edit rng: Rng, items: [T]) -> T {
+pub fn pick<T: Copy>(edit rng: Rng, items: [T]) -> T {
   rng.choice(items) else panic("there's something to pick")
 }
 

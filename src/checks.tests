@@ -1,3 +1,6 @@
+import random { Rng }
+import ./cases { pick }
+
 // The lines that a test adds begin at line 5.
 fn problems_in(lines: [Str]) -> List<Text> {
   start =
@@ -114,4 +117,66 @@ test "a product doesn't hide a forgotten percent sign" {
 test "a ratio may meet a percentage or a plain number" {
   rate = each("min(wet / 88%, 5%)", "1 - 88% / (100% - wet)", "oil / 100 + 1%", "(2 - oil) * 1%")
   expect problems_in_rate(rate) == []
+}
+
+type Sort = percentage | plain | ratio
+
+// Writes a formula that a reader would take to be of this sort, built up in any of the ways that
+// keep it so.
+fn draw_formula(edit rng: Rng, sort: Sort, depth: Int) -> Text {
+  if depth == 0 {
+    return match sort {
+      :percentage => pick(edit rng, ["wet", "5%"])
+      :plain => pick(edit rng, ["oil", "5"])
+      :ratio => pick(edit rng, ["(oil / 2)", "(wet / 88%)"])
+    }
+  }
+
+  ways: List<(Sort, Str, Sort)> = match sort {
+    :percentage => [
+      (:percentage, "*", :percentage),
+      (:percentage, "*", :plain),
+      (:percentage, "*", :ratio),
+      (:percentage, "/", :plain),
+    ]
+    :plain => [(:plain, "*", :plain)]
+    :ratio => [
+      (:ratio, "*", :plain),
+      (:ratio, "*", :ratio),
+      (:plain, "/", :plain),
+      (:percentage, "/", :percentage),
+    ]
+  }
+
+  (first, operator, second) = pick(edit rng, ways + [(sort, pick(edit rng, joiners), sort)])
+  left = draw_formula(edit rng, first, rng.below(depth))
+  right = draw_formula(edit rng, second, rng.below(depth))
+  if operator == "*" and rng.chance(0.5) { return written(right, operator, left) }
+  written(left, operator, right)
+}
+
+// The operators whose two sides have to be alike.
+const joiners: List<Text> = ["+", "-", "min", "max"]
+
+fn written(left: Str, operator: Str, right: Str) -> Text {
+  if operator is "min" | "max" { return "{operator}({left}, {right})" }
+  "({left} {operator} {right})"
+}
+
+test "a percentage can't meet a plain number, however each is built, and all else can" (seed: u64) {
+  var rng = random.new(seed)
+  for first in Sort.all {
+    for second in Sort.all {
+      left = draw_formula(edit rng, first, rng.below(4))
+      right = draw_formula(edit rng, second, rng.below(4))
+      rate = written(left, pick(edit rng, joiners), right)
+      expected: List<Text> = if (first, second) is (:percentage, :plain) | (:plain, :percentage) {
+        ["c:5: the rate mixes a percentage with a plain number: is a % missing?"]
+      } else {
+        []
+      }
+
+      expect (rate, problems_in_rate(rate)) == (rate, expected)
+    }
+  }
 }

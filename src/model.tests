@@ -90,7 +90,8 @@ fn scale_of(rate: Rate) -> Scale? {
       scales = [try scale_of(left), try scale_of(right)]
       is_mixed = scales.has(:percentage) and scales.has(:plain)
       match operator {
-        :multiply => if is_mixed { :percentage } else { :ratio }
+        :multiply if scales.has(:percentage) => :percentage
+        :multiply => if scales.has(:ratio) { :ratio } else { :plain }
         :divide => if is_mixed and scales[0] == :percentage { :percentage } else { :ratio }
         _ if is_mixed => none
         else => scales.first_where(scale => scale != :ratio) else :ratio
