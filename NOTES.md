@@ -33,7 +33,9 @@
   It can't give a name twice.
 - A rate can't name a weight or a deduction, so there are no flat deductions and no second basis.
 - A rate that adds, subtracts or takes the `min` or `max` of a percentage and a plain number, as
-  `100 - moisture` does, is rejected as a forgotten `%`. A ratio may meet either.
+  `100 - moisture` does, is rejected as a forgotten `%`. A ratio may meet either. A product is a
+  percentage if either factor is, and plain if both are. A percentage divided by a plain number is
+  a percentage, and any other quotient is a ratio.
 - A rate is only evaluated if its clause applies. The lot is then rejected if it divides by zero or
   is above 100%.
 - A weight that would subtract the same deduction twice, even through an earlier weight, is rejected.

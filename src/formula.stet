@@ -177,7 +177,8 @@ pub fn Formula.result_names(self) -> List<Text> {
   @terms.filter_map(term => if term is :lab_result(name) { some(name) } else { none })
 }
 
-// How a part of a formula reads to a person. `a / 100` may well be meant as either.
+// How a part of a formula reads to a person. Only a ratio, such as `a / 100`, may be meant as
+// either.
 type Scale = percentage | plain | either
 
 // Whether a percentage is added to or compared with a plain number. `100 - moisture` and
@@ -202,8 +203,10 @@ pub fn Formula.mixes_scales(self, percentages: Set<Text>) -> Bool {
 
 // Returns none if the scales clash.
 table combined_scale(operator: Operator, left: Scale, right: Scale) -> Scale? {
-  :multiply or :divide | :percentage | :plain      => :percentage
-  :multiply            | :plain      | :percentage => :percentage
+  :multiply            | :percentage | _           => :percentage
+  :multiply            | _           | :percentage => :percentage
+  :multiply            | :plain      | :plain      => :plain
+  :divide              | :percentage | :plain      => :percentage
   :multiply or :divide | _           | _           => :either
   _                    | :percentage | :plain      => none
   _                    | :plain      | :percentage => none
