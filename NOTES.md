@@ -9,6 +9,18 @@
   only of deductions. A negative rate is rejected.
 - **What if a deduction exceeds its basis, or together they exceed the delivered weight?** The lot is
   rejected. Capping them would settle it on terms that the contract doesn't state.
+- **Must a rate be written as a percentage?** Taken as no, so a plain number is a share of the basis.
+  `0.5 of delivered` deducts half the lot, and so does `stones of delivered` when stones is 0.5 kg or
+  0.5 g/100g. A forgotten `%` also passes in `(moisture - 12%) / 88`, and beside a ratio, as in
+  `min((moisture - 12%) / 88%, 3)`. Asking for a `%` in every rate and cap would catch most of these,
+  but would refuse `1 / 3`.
+- **May a lot give a weight that the contract works out?** Taken as yes, and it's ignored like any
+  undeclared result. With `cleaned = 12300 kg` in the lot, deductions still use the contract's
+  `cleaned`. The lot could be rejected instead.
+- **May a lab result be above 100%?** Taken as yes. `135%`, mistyped for `13.5%`, is settled unless it
+  takes a deduction too far. It could be rejected instead.
+- **Should a contract mark its end?** Taken as no. A file that's cut short at the end of a line is
+  settled without the clauses that it lost. A required last line would catch that.
 
 ## Rules that must always hold
 1. The printed deductions add up to exactly the delivered weight less the payable weight.
@@ -35,7 +47,8 @@
 - A rate that adds, subtracts or takes the `min` or `max` of a percentage and a plain number, as
   `100 - moisture` does, is rejected as a forgotten `%`. A ratio may meet either. A product is a
   percentage if either factor is, and plain if both are. A percentage divided by a plain number is
-  a percentage, and any other quotient is a ratio.
+  a percentage, and any other quotient is a ratio. A sum takes the kind of its part that isn't a
+  ratio, so `min(1 - oil / 2.0, 3%)` is rejected, and has to be written with `100%`.
 - A rate is only evaluated if its clause applies. The lot is then rejected if it divides by zero or
   is above 100%.
 - A weight that would subtract the same deduction twice, even through an earlier weight, is rejected.

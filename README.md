@@ -25,7 +25,8 @@ Each deduction is rounded to a multiple of 0.01 kg, to the nearest, with halves 
 ```
 
 The exit code is 1 if the contract or the lot is rejected, 2 for a wrong command line or a file that
-can't be read, and 3 if the output couldn't be written. A rejection prints no figures, only lines like
+can't be read, and 3 if the output couldn't be written, or 141 if that's because a pipe was closed.
+A rejection prints no figures, only lines like
 
     pepper.contract:14: the basis 'dried' depends on the missing lab result 'moisture'
 
@@ -68,6 +69,7 @@ Each statement takes one line, and a name has to be defined above the lines that
 
 - A **rate** is all that stands between `=` and `of`. It's made of numbers, lab results, `+ - * /`,
   parentheses, `min(a, b)` and `max(a, b)`. `12%` is 0.12, whether in a formula or in a lab result.
+  Any other number counts as it's written, so a rate of `0.5` deducts half of its basis.
 - A **condition** compares a result with a threshold, by `>`, `>=`, `<` or `<=`. Join several with
   `and` to make a band, as in `moisture > 12% and moisture <= 14%`.
 - **Arithmetic** is exact, with any number of digits. Only a finished deduction is rounded, and
@@ -118,7 +120,7 @@ statement's table. They rely on the claims of Stet's own libraries.
   spells, and every operator in a formula has its operands.
 - Laying the cells out in columns, the heading, the note on rounding, and the explanation beside
   each figure, including the rate that it shows.
-- The test for a forgotten `%`.
+- The test for a forgotten `%`. It doesn't catch every one, and NOTES.md says which it misses.
 - What a rejection says, including which bases depend on a missing result, and the exit codes.
 - That reading, checking and printing never crash.
 
