@@ -1,26 +1,7 @@
 # Notes
 
 ## Open questions about the spec
-- **Does one rejected deduction reject the whole lot?** Taken as yes. A payable weight that left a
-  deduction out would treat it as zero, so no statement is printed until all of them can be settled.
-- **Is a basis needed when the clause's threshold isn't crossed?** Taken as yes. A clause needs its
-  basis and every lab result that it names, whether or not it deducts anything from this lot.
-- **May a clause add weight, as a premium for a dry lot would?** Taken as no, since the spec speaks
-  only of deductions. A negative rate is rejected.
-- **What if a deduction exceeds its basis, or together they exceed the delivered weight?** The lot is
-  rejected. Capping them would settle it on terms that the contract doesn't state.
-- **Must a rate be written as a percentage?** Taken as no, so a plain number is a share of the basis.
-  `0.5 of delivered` deducts half the lot, and so does `stones of delivered` when stones is 0.5 kg or
-  0.5 g/100g. A forgotten `%` also passes in `(moisture - 12%) / 88`, and beside a ratio, as in
-  `min((moisture - 12%) / 88%, 3)`. Asking for a `%` in every rate and cap would catch most of these,
-  but would refuse `1 / 3`.
-- **May a lot give a weight that the contract works out?** Taken as yes, and it's ignored like any
-  undeclared result. With `cleaned = 12300 kg` in the lot, deductions still use the contract's
-  `cleaned`. The lot could be rejected instead.
-- **May a lab result be above 100%?** Taken as yes. `135%`, mistyped for `13.5%`, is settled unless it
-  takes a deduction too far. It could be rejected instead.
-- **Should a contract mark its end?** Taken as no. A file that's cut short at the end of a line is
-  settled without the clauses that it lost. A required last line would catch that.
+None.
 
 ## Rules that must always hold
 1. The printed deductions add up to exactly the delivered weight less the payable weight.
@@ -31,9 +12,18 @@
 5. A lot that's within a clause's threshold loses nothing by that clause.
 6. No deduction is negative or more than its basis, and the payable weight is never below zero.
 7. A lot is only settled in the contract's units.
-8. A contract and a lot with no fault are always settled.
+8. No lot is settled by a rate that's a plain number, or on a declared result above 100%.
+9. No statement shows a weight or a deduction that the lot also gave, apart from the delivered weight.
+10. A contract and a lot with no fault are always settled.
 
 ## Other rules
+- One rejected deduction rejects the whole lot.
+- A clause needs its basis and every lab result that it names, even when it deducts nothing.
+- There are no premiums: a negative rate is rejected.
+- A deduction above its basis, or a total above the delivered weight, is rejected and never capped,
+  even if rounding alone caused it.
+- A contract doesn't mark its end, so one that's cut short at the end of a line is settled without
+  the clauses that it lost.
 - A number is digits with an optional point between them. A sign, an exponent, a comma or a value
   such as `<0.1` is refused, and so is `min(1,5)`: put a space after its comma.
 - A name is ASCII letters, digits and `_`, begins with a letter, and is case-sensitive. It has one
@@ -41,14 +31,22 @@
   and `max` can't be defined.
 - A unit is `%`, or a word of letters, digits and `/` that begins with a letter. Units have to be
   spelled alike, and are never converted.
-- A lot may give results that the contract doesn't declare, and may lack those that no clause names.
-  It can't give a name twice.
+- A lot may lack the results that no clause names. It can't give a name twice.
+- A lot that gives `payable`, or the name of one of the contract's weights or deductions, is rejected,
+  whatever the value and unit. Any other name that the contract doesn't declare is ignored.
+- A lot is rejected if a result that the contract declares in `%` is above 100%, even if no clause
+  names it. Exactly 100% passes. Results in other units, undeclared results and thresholds have no
+  such limit.
 - A rate can't name a weight or a deduction, so there are no flat deductions and no second basis.
 - A rate that adds, subtracts or takes the `min` or `max` of a percentage and a plain number, as
   `100 - moisture` does, is rejected as a forgotten `%`. A ratio may meet either. A product is a
   percentage if either factor is, and plain if both are. A percentage divided by a plain number is
-  a percentage, and any other quotient is a ratio. A sum takes the kind of its part that isn't a
-  ratio, so `min(1 - oil / 2.0, 3%)` is rejected, and has to be written with `100%`.
+  a percentage, and any other product or quotient is a ratio. A sum, a difference, a `min` or a `max`
+  takes the kind of its part that isn't a ratio, so `min(1 - oil / 2.0, 3%)` is rejected.
+- A rate that's a plain number as a whole is rejected as a forgotten `%` too, by `check` and by
+  `settle`, at its clause's line. That covers `0.5`, a result such as `stones` in g/100g, and
+  `min((moisture - 12%) / 88%, 3)`. `0` and `1 - oil / 2.0` have to be written `0%` and
+  `100% - oil / 2.0`. Percentages and ratios pass, such as `stones * 1%`, `stones / 100` and `1 / 3`.
 - A rate is only evaluated if its clause applies. The lot is then rejected if it divides by zero or
   is above 100%.
 - A weight that would subtract the same deduction twice, even through an earlier weight, is rejected.
@@ -57,6 +55,7 @@
 - A line ends with LF or CR LF. A comment that goes on after any other line break, such as a lone
   CR, is rejected, since it could hide a clause.
 - Parentheses nest at most 200 deep.
-- Problems are reported in stages: the contract's syntax, its names, the lot's syntax, what the lot
-  lacks, and the arithmetic. Only the first stage that finds any is reported, and the last stops at
-  its first.
+- Problems are reported in stages: the contract's syntax, its names, the lot's syntax, the lot's fit
+  to the contract, and the arithmetic. Only the first stage that finds any is reported, and the last
+  stops at its first. The fourth reports all of these together: missing results, wrong units, results
+  above 100% and figures that the contract works out.
