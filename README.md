@@ -69,7 +69,11 @@ Each statement takes one line, and a name has to be defined above the lines that
 
 - A **rate** is all that stands between `=` and `of`. It's made of numbers, lab results, `+ - * /`,
   parentheses, `min(a, b)` and `max(a, b)`. `12%` is 0.12, whether in a formula or in a lab result.
-  Any other number counts as it's written, so a rate of `0.5` deducts half of its basis.
+  Any other number counts as it's written.
+- A **forgotten `%`** is caught if the rate is a plain number, as `0.5` is, or mixes one with a
+  percentage, as `moisture - 12` does. For a result in g/100g, write `stones * 1%` or `stones / 100`.
+  Nothing in a contract shows that `(moisture - 12%) / 88` is a slip for `/ 88%`, so it passes, and
+  deducts a hundredth of what was meant. The `3` in `min(oil / 2, 3) * 50%` isn't questioned either.
 - A **condition** compares a result with a threshold, by `>`, `>=`, `<` or `<=`. Join several with
   `and` to make a band, as in `moisture > 12% and moisture <= 14%`.
 - **Arithmetic** is exact, with any number of digits. Only a finished deduction is rounded, and
@@ -120,7 +124,7 @@ statement's table. They rely on the claims of Stet's own libraries.
   spells, and every operator in a formula has its operands.
 - Laying the cells out in columns, the heading, the note on rounding, and the explanation beside
   each figure, including the rate that it shows.
-- The test for a forgotten `%`. It doesn't catch every one, and NOTES.md says which it misses.
+- The test for a forgotten `%`.
 - What a rejection says, including which bases depend on a missing result, and the exit codes.
 - That reading, checking and printing never crash.
 

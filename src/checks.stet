@@ -64,7 +64,7 @@ pub fn check(take contract: Contract) -> CheckedContract {
 
   // A sound contract is only ever rejected for a forgotten percent sign.
   claim if fails {
-    not is_sound(contract.definitions) or Formula.mixes_scales returned true
+    not is_sound(contract.definitions) or Formula.scale returned none | some(:plain)
   }
 
   var first_index = Map<Text, Int>(), problems = List<Problem>()
@@ -84,7 +84,7 @@ pub fn check(take contract: Contract) -> CheckedContract {
 fn Scope.check_definition(self, definition: Definition) {
   claim if succeeds { is_sound_at(definition, @definitions, @at) }
   claim if fails {
-    not is_sound_at(definition, @definitions, @at) or Formula.mixes_scales returned true
+    not is_sound_at(definition, @definitions, @at) or Formula.scale returned none | some(:plain)
   }
 
   name = definition.name
@@ -107,7 +107,8 @@ fn Scope.check_definition(self, definition: Definition) {
 fn Scope.check_deduction(self, deduction: Deduction) {
   claim if succeeds { is_sound_deduction(deduction, @definitions, @at) }
   claim if fails {
-    not is_sound_deduction(deduction, @definitions, @at) or Formula.mixes_scales returned true
+    not is_sound_deduction(deduction, @definitions, @at)
+      or Formula.scale returned none | some(:plain)
   }
 
   @check_weight("the basis '{deduction.basis}'", deduction.basis)
@@ -116,8 +117,12 @@ fn Scope.check_deduction(self, deduction: Deduction) {
     if @unit_of(name) == percent { percentages.add(name) }
   }
 
-  if deduction.rate.mixes_scales(percentages) {
-    fail Mistake { message: "the rate mixes a percentage with a plain number: is a % missing?" }
+  scale = deduction.rate.scale(percentages) else fail Mistake {
+    message: "the rate mixes a percentage with a plain number: is a % missing?",
+  }
+
+  if scale is :plain {
+    fail Mistake { message: "the rate is a plain number: is a % missing?" }
   }
 
   for condition in deduction.conditions {

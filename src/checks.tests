@@ -115,8 +115,35 @@ test "a product doesn't hide a forgotten percent sign" {
 }
 
 test "a ratio may meet a percentage or a plain number" {
-  rate = each("min(wet / 88%, 5%)", "1 - 88% / (100% - wet)", "oil / 100 + 1%", "(2 - oil) * 1%")
+  rate = each(
+    "min(wet / 88%, 5%)",
+    "(1 - 88% / (100% - wet)) * 100%",
+    "oil / 100 + 1%",
+    "(2 - oil) * 1%",
+  )
   expect problems_in_rate(rate) == []
+}
+
+const plain_rate = "c:5: the rate is a plain number: is a % missing?"
+
+test "a rate can't be a plain number" {
+  expect problems_in_rate(each("0.5", "0", "oil", "(2 - oil) * 5")) == [plain_rate]
+}
+
+test "a ratio doesn't make up for a plain number beside it" {
+  rate =
+    each("min((wet - 12%) / 88%, 3)", "max(0, oil / 2)", "1 - oil / 2.0", "1 - 88% / (100% - wet)")
+  expect problems_in_rate(rate) == [plain_rate]
+}
+
+test "a rate may be a percentage or a ratio" {
+  rate = each("0%", "wet", "oil * 1%", "100% - oil / 2.0", "oil / 100", "1 / 3")
+  expect problems_in_rate(rate) == []
+}
+
+// README.md gives these limits.
+test "a slip that leaves a percentage isn't guessed at" {
+  expect problems_in_rate(each("(wet - 12%) / 88", "min(oil / 2, 3) * 50%")) == []
 }
 
 type Sort = percentage | plain | ratio
@@ -163,20 +190,26 @@ fn written(left: Str, operator: Str, right: Str) -> Text {
   "({left} {operator} {right})"
 }
 
-test "a percentage can't meet a plain number, however each is built, and all else can" (seed: u64) {
+test "a plain number can't meet a percentage or be the rate, however each is built" (seed: u64) {
   var rng = random.new(seed)
   for first in Sort.all {
     for second in Sort.all {
       left = draw_formula(edit rng, first, rng.below(4))
       right = draw_formula(edit rng, second, rng.below(4))
       rate = written(left, pick(edit rng, joiners), right)
-      expected: List<Text> = if (first, second) is (:percentage, :plain) | (:plain, :percentage) {
+      is_mixed = (first, second) is (:percentage, :plain) | (:plain, :percentage)
+      mixed: List<Text> = if is_mixed {
         ["c:5: the rate mixes a percentage with a plain number: is a % missing?"]
       } else {
         []
       }
 
+      is_plain = not is_mixed and (first == :plain or second == :plain)
+      expected: List<Text> = if is_plain { [plain_rate] } else { mixed }
       expect (rate, problems_in_rate(rate)) == (rate, expected)
+
+      // As a part of a percentage, a plain number is fine.
+      expect (rate, problems_in_rate("{rate} * 1%")) == (rate, mixed)
     }
   }
 }

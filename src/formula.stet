@@ -179,12 +179,12 @@ pub fn Formula.result_names(self) -> List<Text> {
 
 // How a part of a formula reads to a person. Only a ratio, such as `a / 100`, may be meant as
 // either.
-type Scale = percentage | plain | either
+pub type Scale = percentage | plain | either
 
-// Whether a percentage is added to or compared with a plain number. `100 - moisture` and
-// `min(moisture, 5)` have values, but almost surely not the ones that their author meant.
-// `percentages` names the lab results that are in %.
-pub fn Formula.mixes_scales(self, percentages: Set<Text>) -> Bool {
+// How the whole formula reads. It's none if a percentage is added to or compared with a plain
+// number. `100 - moisture` and `min(moisture, 5)` have values, but almost surely not the ones that
+// their author meant. `percentages` names the lab results that are in %.
+pub fn Formula.scale(self, percentages: Set<Text>) -> Scale? {
   var stack = List<Scale>()
   for term in @terms {
     match term {
@@ -193,12 +193,12 @@ pub fn Formula.mixes_scales(self, percentages: Set<Text>) -> Bool {
       :apply(operator) => {
         right = pop_operand(edit stack)
         left = pop_operand(edit stack)
-        stack.push(combined_scale(operator, left, right) else return true)
+        stack.push(try combined_scale(operator, left, right))
       }
     }
   }
 
-  false
+  pop_operand(edit stack)
 }
 
 // Returns none if the scales clash.

@@ -113,6 +113,55 @@ test "a contract can be checked without a lot" with scenarios {
   })
 }
 
+test "a rate that's a plain number is rejected by both commands" with scenarios {
+  command = each("check contract", "settle contract lot")
+  with_tool(() => {
+    write_file("lot", "delivered = 12500 kg\nstones = 0.5 g/100g\nmoisture = 13.5%")
+    for (result, rate, condition) in [
+      ("stones in g/100g", "stones", "stones > 0.2 g/100g"),
+      ("moisture in %", "0.5", "moisture > 12%"),
+      ("moisture in %", "min((moisture - 12%) / 88%, 3)", "moisture > 12%"),
+    ] {
+      clause = "deduct a = {rate} of delivered when {condition}"
+      write_file("contract", "round to 0.01 kg half_up\nresult {result}\n{clause}")
+      expect run_command(command)
+        == rejected(["contract:3: the rate is a plain number: is a % missing?"])
+    }
+  })
+}
+
+test "a result in another unit is settled as a percentage or a ratio" with scenarios {
+  expected = """
+                    deducted kg  weight kg
+    delivered                     12500.00
+    stoning               62.50             0.5% of delivered, as stones 0.5 g/100g is above 0.2 g/100g
+    cleaned                       12437.50  delivered - stoning
+    handling              62.19             0.5% of cleaned, as stones 0.5 g/100g is above 0.2 g/100g
+    low_oil              621.88             5% of cleaned, as oil 1.9 ml/100g is below 2.0 ml/100g
+    total deducted       746.57
+    payable                       11753.43
+
+    Each deduction is rounded to a multiple of 0.01 kg, to the nearest, with halves going up.
+
+    """
+  with_tool(() => {
+    write_file(
+      "contract",
+      """
+        round to 0.01 kg half_up
+        result stones in g/100g
+        result oil in ml/100g
+        deduct stoning = stones * 1% of delivered when stones > 0.2 g/100g
+        weight cleaned = delivered - stoning
+        deduct handling = stones / 100 of cleaned when stones > 0.2 g/100g
+        deduct low_oil = 100% - oil / 2.0 of cleaned when oil < 2.0 ml/100g
+        """,
+    )
+    write_file("lot", "delivered = 12500 kg\nstones = 0.5 g/100g\noil = 1.9 ml/100g")
+    expect run_command("settle contract lot") == CommandResult { stdout: expected }
+  })
+}
+
 test "a wrong command line or an unreadable file exits with 2" with scenarios {
   with_tool(() => {
     expect run_command("check x")

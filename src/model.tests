@@ -15,7 +15,8 @@ table Reason          | words: Str {
   circular            | "in terms of itself"
   defined_later       | "is defined later"
   subtracted_twice    | "subtracted"
-  mixed_scales        | "is a % missing"
+  mixed_scales        | "mixes a percentage"
+  plain_rate          | "is a plain number"
   wrong_unit          | "but the lot"
   missing_result      | "needs the lab result"
   division_by_zero    | "divides by zero"
@@ -113,8 +114,10 @@ fn check_names(case: Case) {
     earlier = taken.get(source)
       else fail Fault { line: first_line + at, reason: why_no_weight(source, at, case) }
     match line {
-      :clause(clause) => if scale_of(clause.rate) is none {
-        fail Fault { line: first_line + at, reason: :mixed_scales }
+      :clause(clause) => match scale_of(clause.rate) {
+        none => fail Fault { line: first_line + at, reason: :mixed_scales }
+        some(:plain) => fail Fault { line: first_line + at, reason: :plain_rate }
+        some(:percentage | :ratio) => {}
       }
       :weight(weight) => {
         all = earlier + weight.less
