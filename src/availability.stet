@@ -1,10 +1,13 @@
-// Whether a lot gives all that a contract needs, in the units that the contract expects.
+// Whether a lot gives all that a contract needs, in the units that the contract expects, and none
+// of the figures that the contract works out.
+import ./checks { payable_name }
 import ./contract { Contract, Deduction, Definition, Remainder }
 import ./lot { Lot }
 import ./problem { Problem }
 
 pub spec fn is_available(lot: Lot, contract: Contract) -> Bool {
   lot.delivered.unit == contract.rounding.unit
+    and not lot.results.has(payable_name)
     and every definition in contract.definitions { provides_for(lot, definition) }
 }
 
@@ -15,8 +18,9 @@ spec fn provides_for(lot: Lot, definition: Definition) -> Bool {
     } else {
       true
     }
-    :deduction(deduction) => has_results_for(lot, deduction)
-    :weight(_) => true
+    :deduction(deduction) =>
+      not lot.results.has(definition.name) and has_results_for(lot, deduction)
+    :weight(_) => not lot.results.has(definition.name)
   }
 }
 
@@ -39,16 +43,25 @@ pub fn problems(contract: Contract, lot: Lot) -> List<Problem> {
     found.push(Problem { line: none, message })
   }
 
+  if lot.results.has(payable_name) {
+    found.push(Problem { line: none, message: given_by_lot(payable_name) })
+  }
+
   // For each deduction or weight that can't be worked out, a missing result that it depends on.
   var blockers = Map<Text, Text>()
   for done, definition in contract.definitions {
     // Nothing has been found if, and only if, the lot has all that's been needed so far.
     invariant found.is_empty()
       == (lot.delivered.unit == unit
+        and not lot.results.has(payable_name)
         and every earlier in contract.definitions[..done] { provides_for(lot, earlier) })
     invariant blockers.is_empty() or not found.is_empty()
 
     name = definition.name
+    if definition.meaning is not :lab_result(_) and lot.results.has(name) {
+      found.push(Problem { line: definition.line, message: given_by_lot(name) })
+    }
+
     messages = match definition.meaning {
       :lab_result(expected_unit) => check_unit(name, expected_unit, lot)
       :deduction(deduction) => check_deduction(name, deduction, lot, edit blockers)
@@ -62,6 +75,10 @@ pub fn problems(contract: Contract, lot: Lot) -> List<Problem> {
   }
 
   found
+}
+
+fn given_by_lot(name: Str) -> Text {
+  "'{name}' is worked out by the contract, so the lot can't give it"
 }
 
 fn check_unit(name: Str, unit: Str, lot: Lot) -> List<Text> {

@@ -63,3 +63,24 @@ test "the lot has to use the contract's units" {
     "c:4: 'oil' is in ml, but the lot gives 2%",
   ]
 }
+
+test "a lot can't give a figure that the contract works out, whatever its value and unit" {
+  (name, place) = each(("payable", "c"), ("cleaning", "c:6"), ("cleaned", "c:7"), ("damp", "c:11"))
+  given = "{name} = {each("9 kg", "0 kg", "2 t", "135%")}"
+  expect problems_with(["delivered = 9 kg", "stones = 0%", "wet = 0%", "oil = 2 ml", given])
+    == ["{place}: '{name}' is worked out by the contract, so the lot can't give it"]
+}
+
+test "any other name that the contract doesn't declare is ignored" {
+  given = "{each("gross", "Cleaned", "cleaned_2", "total")} = 9 kg"
+  expect problems_with(["delivered = 9 kg", "stones = 0%", "wet = 0%", "oil = 2 ml", given]) == []
+}
+
+test "a weight that the lot gives doesn't stand in for one that can't be worked out" {
+  expect problems_with(["delivered = 9 kg", "cleaned = 8 kg", "wet = 0%", "oil = 2 ml"]) == [
+    "c:6: deduction 'cleaning' needs the lab result 'stones', which the lot doesn't give",
+    "c:7: 'cleaned' is worked out by the contract, so the lot can't give it",
+    "c:8: the basis 'cleaned' depends on the missing lab result 'stones'",
+    "c:10: the basis 'dried' depends on the missing lab result 'stones'",
+  ]
+}

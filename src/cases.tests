@@ -46,6 +46,7 @@ pub data Case {
   lines: List<Line>,
   delivered: Reading,
   results: Map<Analysis, Reading>,
+  others: Map<Text, Reading>,  // what else the lot gives
 }
 
 // The contract's line number for `lines[0]`. The rounding and the lab results come before it.
@@ -70,7 +71,20 @@ pub fn draw(seed: u64) -> Case {
       unit: if rng.chance(0.01) { "t" } else { "kg" },
     },
     results,
+    others: draw_others(edit rng),
   }
+}
+
+// A name such as n3 may or may not be one of the contract's lines.
+fn draw_others(edit rng: Rng) -> Map<Text, Reading> {
+  var others = Map<Text, Reading>()
+  while rng.chance(0.1) {
+    name = if rng.chance(0.6) { "n{rng.below(10)}" } else { pick(edit rng, ["payable", "gross"]) }
+    number = Number { digits: rng.below(200), places: 0 }
+    others[name] = Reading { number, unit: pick(edit rng, ["kg", "t", "%"]) }
+  }
+
+  others
 }
 
 pub fn pick<T: Copy>(edit rng: Rng, items: [T]) -> T {
@@ -203,6 +217,10 @@ pub fn Case.lot_text(self) -> Text {
   var text = "delivered = {@delivered.number.with_unit(@delivered.unit)}\n"
   for analysis, reading in @results {
     text.add("{analysis.name} = {reading.number.with_unit(reading.unit)}\n")
+  }
+
+  for name, reading in @others {
+    text.add("{name} = {reading.number.with_unit(reading.unit)}\n")
   }
 
   text

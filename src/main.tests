@@ -84,6 +84,30 @@ test "a lot with a missing result gets no figures at all" with scenarios {
   })
 }
 
+const capped_contract = """
+  round to 0.01 kg half_up
+  result foreign_matter in %
+  result moisture in %
+  deduct cleaning = foreign_matter - 1% of delivered when foreign_matter > 1%
+  weight cleaned = delivered - cleaning
+  deduct drying = min(moisture - 12%, 3%) of cleaned when moisture > 12%
+  """
+
+test "a lot that gives a figure which the contract works out gets no figures" with scenarios {
+  with_tool(() => {
+    write_file("contract", capped_contract)
+    results = "foreign_matter = 2.1%\nmoisture = 13.5%"
+    write_file("lot", "delivered = 12500 kg\ncleaned = 12300 kg\n{results}")
+    expect run_command("settle contract lot")
+      == rejected(["contract:5: 'cleaned' is worked out by the contract, so the lot can't give it"])
+
+    // This is the very figure that the contract would give.
+    write_file("lot", "delivered = 12500 kg\n{results}\npayable = 12177.06 kg")
+    expect run_command("settle contract lot")
+      == rejected(["contract: 'payable' is worked out by the contract, so the lot can't give it"])
+  })
+}
+
 test "a mistake in a lot names the lot's file, and can't control the terminal" with scenarios {
   with_tool(() => {
     write_file("lot", "delivered = 100 kg\nmoisture = \u{1b}[2J")

@@ -18,6 +18,7 @@ table Reason          | words: Str {
   mixed_scales        | "mixes a percentage"
   plain_rate          | "is a plain number"
   wrong_unit          | "but the lot"
+  given_by_lot        | "the lot can't give it"
   missing_result      | "needs the lab result"
   division_by_zero    | "divides by zero"
   negative_rate       | "negative rate"
@@ -150,11 +151,13 @@ fn analyses_in(rate: Rate) -> List<Analysis> {
 
 fn check_lot(case: Case) {
   if case.delivered.unit != "kg" { fail Fault { line: none, reason: :wrong_unit } }
+  if case.others.has("payable") { fail Fault { line: none, reason: :given_by_lot } }
   for analysis, reading in case.results {
     if reading.unit != analysis.unit { fail Fault { line: 2 + Int(analysis), reason: :wrong_unit } }
   }
 
   for at, line in case.lines {
+    if case.others.has("n{at}") { fail Fault { line: first_line + at, reason: :given_by_lot } }
     :clause(clause) = line else continue
     needed = analyses_in(clause.rate) + clause.conditions.map(condition => condition.analysis)
     if needed.any(analysis => not case.results.has(analysis)) {
