@@ -33,7 +33,8 @@ A rejection prints no figures, only lines like
 ## A lot
 Give the delivered weight and each lab result on a line of its own, with its unit. Leave out a
 result that you don't have. A lot is rejected if it gives a figure that the contract works out, such
-as `cleaned` or `payable`. In both kinds of file, `#` begins a comment.
+as `cleaned` or `payable`, or if a result that the contract declares in `%` is above 100%. In both
+kinds of file, `#` begins a comment.
 
 ```
 delivered = 12500 kg

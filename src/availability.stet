@@ -1,9 +1,10 @@
-// Whether a lot gives all that a contract needs, in the units that the contract expects, and none
-// of the figures that the contract works out.
+// Whether a lot gives all that a contract needs, in the units that the contract expects, with no
+// declared result above 100% and none of the figures that the contract works out.
 import ./checks { payable_name }
 import ./contract { Contract, Deduction, Definition, Remainder }
 import ./lot { Lot }
 import ./problem { Problem }
+import ./quantity { percent }
 
 pub spec fn is_available(lot: Lot, contract: Contract) -> Bool {
   lot.delivered.unit == contract.rounding.unit
@@ -15,6 +16,7 @@ spec fn provides_for(lot: Lot, definition: Definition) -> Bool {
   match definition.meaning {
     :lab_result(unit) => if lot.results.get(definition.name) is some(measured) {
       measured.unit == unit
+        and (unit != percent or measured.number.digits.value() <= measured.divisor())
     } else {
       true
     }
@@ -63,7 +65,7 @@ pub fn problems(contract: Contract, lot: Lot) -> List<Problem> {
     }
 
     messages = match definition.meaning {
-      :lab_result(expected_unit) => check_unit(name, expected_unit, lot)
+      :lab_result(expected_unit) => check_result(name, expected_unit, lot)
       :deduction(deduction) => check_deduction(name, deduction, lot, edit blockers)
       :weight(remainder) => {
         if blocker_of(remainder, blockers) is some(blocker) { blockers[name] = blocker }
@@ -81,9 +83,14 @@ fn given_by_lot(name: Str) -> Text {
   "'{name}' is worked out by the contract, so the lot can't give it"
 }
 
-fn check_unit(name: Str, unit: Str, lot: Lot) -> List<Text> {
-  if lot.results.get(name) is some(measured) and measured.unit != unit {
+fn check_result(name: Str, unit: Str, lot: Lot) -> List<Text> {
+  measured = lot.results.get(name) else return []
+  if measured.unit != unit {
     return ["'{name}' is in {unit}, but the lot gives {measured.text()}"]
+  }
+
+  if unit == percent and measured.value().is_above_one() {
+    return ["'{name}' can't be above 100%, but the lot gives {measured.text()}"]
   }
 
   []

@@ -84,3 +84,51 @@ test "a weight that the lot gives doesn't stand in for one that can't be worked 
     "c:10: the basis 'dried' depends on the missing lab result 'stones'",
   ]
 }
+
+test "a result in % can't be above 100%, however slightly" {
+  wet = each("135%", "101%", "100.00000000000000000001%", "1{"0".repeat(30)}%")
+  expect problems_with(["delivered = 9 kg", "stones = 0%", "wet = {wet}", "oil = 2 ml"])
+    == ["c:3: 'wet' can't be above 100%, but the lot gives {wet}"]
+}
+
+test "exactly 100% passes, and other units and undeclared results have no limit" {
+  wet = "wet = {each("100", "100.000", "0100", "99.99999999999999999999")}%"
+  expect problems_with(["delivered = 900 kg", "stones = 0%", wet, "oil = 135 ml", "ash = 135%"])
+    == []
+}
+
+test "a declared result has the limit even if no clause names it" {
+  unnamed = contract.parse("round to 1 kg up\nresult ash in %")
+  found = problems(unnamed, lot.parse("delivered = 9 kg\nash = 135%"))
+  expect found.map(it => it.describe("c"))
+    == ["c:2: 'ash' can't be above 100%, but the lot gives 135%"]
+}
+
+test "a result in the wrong unit isn't also held to 100%" {
+  expect problems_with(["delivered = 9 kg", "stones = 0%", "wet = 135 ppm", "oil = 135%"]) == [
+    "c:3: 'wet' is in %, but the lot gives 135 ppm",
+    "c:4: 'oil' is in ml, but the lot gives 135%",
+  ]
+}
+
+test "every kind of problem with a lot is reported together" {
+  expect problems_with([
+    "delivered = 9 t",
+    "payable = 8 t",
+    "stones = 101%",
+    "wet = 135%",
+    "unused = 1%",
+    "dried = 8 t",
+    "weak = 0 t",
+  ])
+    == [
+      "c: weights are in kg, but the lot's delivered weight is 9 t",
+      "c: 'payable' is worked out by the contract, so the lot can't give it",
+      "c:2: 'stones' can't be above 100%, but the lot gives 101%",
+      "c:3: 'wet' can't be above 100%, but the lot gives 135%",
+      "c:5: 'unused' is in ppm, but the lot gives 1%",
+      "c:9: 'dried' is worked out by the contract, so the lot can't give it",
+      "c:10: 'weak' is worked out by the contract, so the lot can't give it",
+      "c:10: deduction 'weak' needs the lab result 'oil', which the lot doesn't give",
+    ]
+}

@@ -57,7 +57,8 @@ pub fn draw(seed: u64) -> Case {
   for analysis in Analysis.all {
     unit = if rng.chance(0.01) { "ppm" } else { analysis.unit }
     if rng.chance(0.98) {
-      results[analysis] = Reading { number: draw_level(edit rng), unit }
+      number = if rng.chance(0.03) { draw_near_hundred(edit rng) } else { draw_level(edit rng) }
+      results[analysis] = Reading { number, unit }
     }
   }
 
@@ -96,6 +97,12 @@ fn draw_level(edit rng: Rng) -> Number {
   halves = rng.below(7)
   places = rng.between(halves % 2, 3)
   Number { digits: halves * 10.pow(places) / 2, places }
+}
+
+// Draws 100, or a number that's one off in its last place.
+fn draw_near_hundred(edit rng: Rng) -> Number {
+  places = rng.below(4)
+  Number { digits: 100 * 10.pow(places) + rng.below(3) - 1, places }
 }
 
 fn draw_lines(edit rng: Rng) -> List<Line> {

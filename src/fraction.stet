@@ -54,6 +54,8 @@ pub fn Fraction.compare(self, other: Fraction) -> Int {
   @numerator.mul(other.denominator).compare(other.numerator.mul(@denominator))
 }
 
+pub fn Fraction.is_above_one(self) -> Bool { @numerator.compare(@denominator) > 0 }
+
 // Whether `rounded` is `dividend / divisor`, rounded to a multiple of `step` as `rounding` says.
 // The dividend can't be negative.
 pub spec fn is_rounded(

@@ -108,6 +108,46 @@ test "a lot that gives a figure which the contract works out gets no figures" wi
   })
 }
 
+test "a cap doesn't hide a result above 100%" with scenarios {
+  with_tool(() => {
+    write_file("contract", capped_contract)
+    write_file("lot", "delivered = 12500 kg\nforeign_matter = 2.1%\nmoisture = 135%")
+    expect run_command("settle contract lot")
+      == rejected(["contract:3: 'moisture' can't be above 100%, but the lot gives 135%"])
+  })
+}
+
+test "a lot is settled with a result of 100%, and larger ones that have no limit" with scenarios {
+  expected = """
+                    deducted kg  weight kg
+    delivered                      8000.00
+    impure                 0.00             none of delivered, as purity 100.00% is not below 99%
+    light                 48.00             0.6% of delivered, as density 520 g/l is below 550 g/l
+    total deducted        48.00
+    payable                        7952.00
+
+    Each deduction is rounded to a multiple of 0.01 kg, to the nearest, with halves going up.
+
+    """
+  with_tool(() => {
+    write_file(
+      "contract",
+      """
+        round to 0.01 kg half_up
+        result purity in %
+        result density in g/l
+        deduct impure = 100% - purity of delivered when purity < 99%
+        deduct light = (550 - density) * 0.02% of delivered when density < 550 g/l
+        """,
+    )
+    write_file(
+      "lot",
+      "delivered = 8000 kg\npurity = 100.00%\ndensity = 520 g/l\nrecovery = 104%\ngross = 8120 kg",
+    )
+    expect run_command("settle contract lot") == CommandResult { stdout: expected }
+  })
+}
+
 test "a mistake in a lot names the lot's file, and can't control the terminal" with scenarios {
   with_tool(() => {
     write_file("lot", "delivered = 100 kg\nmoisture = \u{1b}[2J")

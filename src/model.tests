@@ -8,7 +8,7 @@ import ./lot
 import ./settlement
 import ./statement
 
-// Each reason for a rejection, and words that only its message has.
+// Each reason for a rejection, and words that its message has and no later reason's does.
 table Reason          | words: Str {
   undefined           | "isn't defined"
   not_a_weight        | "not a weight"
@@ -17,12 +17,13 @@ table Reason          | words: Str {
   subtracted_twice    | "subtracted"
   mixed_scales        | "mixes a percentage"
   plain_rate          | "is a plain number"
+  result_above_whole  | "can't be above 100%"
   wrong_unit          | "but the lot"
   given_by_lot        | "the lot can't give it"
   missing_result      | "needs the lab result"
   division_by_zero    | "divides by zero"
   negative_rate       | "negative rate"
-  rate_above_whole    | "above 100%"
+  rate_above_whole    | "rate above 100%"
   rounded_above_basis | "more than its basis"
   exceeds_delivered   | "past the delivered weight"
 }
@@ -154,6 +155,9 @@ fn check_lot(case: Case) {
   if case.others.has("payable") { fail Fault { line: none, reason: :given_by_lot } }
   for analysis, reading in case.results {
     if reading.unit != analysis.unit { fail Fault { line: 2 + Int(analysis), reason: :wrong_unit } }
+    if analysis.unit == "%" and reading.number.digits > 100 * 10.pow(reading.number.places) {
+      fail Fault { line: 2 + Int(analysis), reason: :result_above_whole }
+    }
   }
 
   for at, line in case.lines {

@@ -358,7 +358,7 @@ fn charge_for(
 
   proof fraction.negative_is_below_zero(rate.numerator)
   if rate.numerator.negative { fail Refusal.negative_rate }
-  if rate.numerator.compare(rate.denominator) > 0 { fail Refusal.rate_above_whole }
+  if rate.is_above_one() { fail Refusal.rate_above_whole }
   amount = rate.share_of(basis, step, round)
   if amount.compare(basis) > 0 { fail Refusal.rounded_above_basis }
 

@@ -60,6 +60,10 @@ test "a threshold is compared exactly" {
   }
 }
 
+test "a threshold may be above 100%" {
+  expect outcome(["deduct a = 1% of delivered when wet < 135%"], wet: "100") == "10.0 990.0"
+}
+
 test "only deductions are rounded, and later weights use the rounded ones" {
   clauses: List<Text> = [
     deduct("a", "1 / 3"),
