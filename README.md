@@ -92,8 +92,8 @@ statement's table. They rely on the claims of Stet's own libraries.
 - In a contract that passes, no name has two meanings. Every basis is the delivered weight or a
   weight defined above it, and every other name is defined above its use, as the right kind of
   thing. Each threshold is in its result's unit, and no deduction comes off a weight twice.
-- A contract that meets those rules, and doesn't define `delivered` or `payable`, is rejected only
-  if the test for a forgotten `%` objects. That test is itself only tested.
+- No rate in it is a plain number, or mixes one with a percentage, by the sorting in NOTES.md.
+- A contract that meets those rules, and doesn't define `delivered` or `payable`, is never rejected.
 
 **Proved of every lot that's settled** (`is_settlement_of` in src/settlement.stet has the rules)
 - The lot gives every lab result that any clause names. Its weight and its declared results are in
@@ -126,7 +126,6 @@ statement's table. They rely on the claims of Stet's own libraries.
   spells, and every operator in a formula has its operands.
 - Laying the cells out in columns, the heading, the note on rounding, and the explanation beside
   each figure, including the rate that it shows.
-- The test for a forgotten `%`.
 - What a rejection says, including which bases depend on a missing result, and the exit codes.
 - That reading, checking and printing never crash.
 

@@ -1,6 +1,6 @@
 // The checks that a contract has to pass whatever the lot.
 import ./contract { Contract, Deduction, Definition, Meaning, Remainder }
-import ./formula { Formula }
+import ./formula
 import ./lot { delivered_name }
 import ./problem { Mistake, Problem, Rejected }
 import ./quantity { percent }
@@ -61,11 +61,7 @@ type Scope { definitions: [Definition], first_index: read Map<Text, Int>, at: In
 // Reports the first mistake in each definition that has one.
 pub fn check(take contract: Contract) -> CheckedContract {
   claim if succeeds { identical(result.contract, contract) }
-
-  // A sound contract is only ever rejected for a forgotten percent sign.
-  claim if fails {
-    not is_sound(contract.definitions) or Formula.scale returned none | some(:plain)
-  }
+  claim succeeds == is_sound(contract.definitions)
 
   var first_index = Map<Text, Int>(), problems = List<Problem>()
   for at, definition in contract.definitions { _ = first_index.get_or_insert(definition.name, at) }
@@ -82,10 +78,7 @@ pub fn check(take contract: Contract) -> CheckedContract {
 }
 
 fn Scope.check_definition(self, definition: Definition) {
-  claim if succeeds { is_sound_at(definition, @definitions, @at) }
-  claim if fails {
-    not is_sound_at(definition, @definitions, @at) or Formula.scale returned none | some(:plain)
-  }
+  claim succeeds == is_sound_at(definition, @definitions, @at)
 
   name = definition.name
   if name == delivered_name or name == payable_name {
@@ -105,11 +98,7 @@ fn Scope.check_definition(self, definition: Definition) {
 }
 
 fn Scope.check_deduction(self, deduction: Deduction) {
-  claim if succeeds { is_sound_deduction(deduction, @definitions, @at) }
-  claim if fails {
-    not is_sound_deduction(deduction, @definitions, @at)
-      or Formula.scale returned none | some(:plain)
-  }
+  claim succeeds == is_sound_deduction(deduction, @definitions, @at)
 
   @check_weight("the basis '{deduction.basis}'", deduction.basis)
   var percentages = Set<Text>()
@@ -117,6 +106,11 @@ fn Scope.check_deduction(self, deduction: Deduction) {
     if @unit_of(name) == percent { percentages.add(name) }
   }
 
+  proof formula.scales_agree(
+    deduction.rate.terms,
+    name => percentages.has(name),
+    name => unit_above(name, @definitions, @at) == percent,
+  )
   scale = deduction.rate.scale(percentages) else fail Mistake {
     message: "the rate mixes a percentage with a plain number: is a % missing?",
   }

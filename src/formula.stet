@@ -181,12 +181,71 @@ pub fn Formula.result_names(self) -> List<Text> {
 // either.
 pub type Scale = percentage | plain | either
 
+// The scales that are waiting for an operator after these terms. It's none if two have clashed.
+pub spec fn scales_after(terms: [Term], is_percentage: fn(Str) -> Bool) -> List<Scale>? {
+  last = terms.last() else return some([])
+  before = try scales_after(terms[..terms.size - 1], is_percentage)
+  match last {
+    :number(number) => before + [scale_of_operand(number.unit == percent)]
+    :lab_result(name) => before + [scale_of_operand(is_percentage(name))]
+    :apply(operator) => {
+      if before.size < 2 { return none }
+      left = before.size - 2
+      before[..left] + [try scale_of_operation(operator, before[left], before[left + 1])]
+    }
+  }
+}
+
+spec fn scale_of_operand(is_in_percent: Bool) -> Scale {
+  if is_in_percent { :percentage } else { :plain }
+}
+
+// The sorting in NOTES.md.
+spec fn scale_of_operation(operator: Operator, left: Scale, right: Scale) -> Scale? {
+  has_percentage = left is :percentage or right is :percentage
+  has_plain = left is :plain or right is :plain
+  match operator {
+    :multiply if has_percentage => :percentage
+    :multiply => if left is :plain and right is :plain { :plain } else { :either }
+    :divide => if left is :percentage and right is :plain { :percentage } else { :either }
+    _ if has_percentage => if has_plain { none } else { :percentage }
+    else => if has_plain { :plain } else { :either }
+  }
+}
+
+// A clash spoils all that follows it.
+proof fn mixed_from(terms: [Term], count: Int, is_percentage: fn(Str) -> Bool) {
+  require 0 <= count <= terms.size
+  claim if scales_after(terms[..count], is_percentage) is none {
+    scales_after(terms, is_percentage) is none
+  }
+
+  if count < terms.size { mixed_from(terms[..terms.size - 1], count, is_percentage) }
+}
+
+// Only the results that a formula names make a difference.
+pub proof fn scales_agree(terms: [Term], a: fn(Str) -> Bool, b: fn(Str) -> Bool) {
+  require every term in terms {
+    if term is :lab_result(name) { a(name) == b(name) }
+  }
+
+  claim scales_after(terms, a) == scales_after(terms, b)
+
+  if not terms.is_empty() { scales_agree(terms[..terms.size - 1], a, b) }
+}
+
 // How the whole formula reads. It's none if a percentage is added to or compared with a plain
 // number. `100 - moisture` and `min(moisture, 5)` have values, but almost surely not the ones that
 // their author meant. `percentages` names the lab results that are in %.
 pub fn Formula.scale(self, percentages: Set<Text>) -> Scale? {
+  claim result == scales_after(@terms, name => percentages.has(name))?.last()
+
   var stack = List<Scale>()
-  for term in @terms {
+  for done, term in @terms {
+    invariant scales_after(@terms[..done], name => percentages.has(name)) == stack
+
+    proof mixed_from(@terms, done + 1, name => percentages.has(name))
+
     match term {
       :number(number) => stack.push(if number.unit == percent { :percentage } else { :plain })
       :lab_result(name) => stack.push(if percentages.has(name) { :percentage } else { :plain })

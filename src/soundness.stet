@@ -1,9 +1,10 @@
 // What it means for a contract to be sound. This is only for claims: checks.stet does the checking.
 import ./checks { payable_name }
 import ./contract { Deduction, Definition, Meaning, Remainder }
+import ./formula { scales_after }
 import ./lot { delivered_name }
+import ./quantity { percent }
 
-// This leaves out the test for a forgotten percent sign, which is a guess at what was meant.
 pub spec fn is_sound(definitions: [Definition]) -> Bool {
   every at, definition in definitions { is_sound_at(definition, definitions, at) }
 }
@@ -19,12 +20,16 @@ pub spec fn is_sound_at(definition: Definition, definitions: [Definition], at: I
     }
 }
 
-// Its basis and its lab results are defined above it, and each threshold is in its result's unit.
+// Its basis and its lab results are defined above it, its rate is a percentage or a ratio, and each
+// threshold is in its result's unit.
 pub spec fn is_sound_deduction(deduction: Deduction, definitions: [Definition], at: Int) -> Bool {
   names_weight(deduction.basis, definitions, at)
     and (every term in deduction.rate.terms {
       if term is :lab_result(name) { unit_above(name, definitions, at) is not none }
     })
+    and scales_after(deduction.rate.terms, name => unit_above(name, definitions, at) == percent)
+        ?.last()
+      is some(:percentage | :either)
     and every condition in deduction.conditions {
       unit_above(condition.result_name, definitions, at) == condition.threshold.unit
     }
