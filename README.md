@@ -93,11 +93,14 @@ statement's table. They rely on the claims of Stet's own libraries.
   weight defined above it, and every other name is defined above its use, as the right kind of
   thing. Each threshold is in its result's unit, and no deduction comes off a weight twice.
 - No rate in it is a plain number, or mixes one with a percentage, by the sorting in NOTES.md.
+  Each has a division, or a number or a result in `%`.
 - A contract that meets those rules, and doesn't define `delivered` or `payable`, is never rejected.
 
 **Proved of every lot that's settled** (`is_settlement_of` in src/settlement.stet has the rules)
 - The lot gives every lab result that any clause names. Its weight and its declared results are in
   the contract's units.
+- No result that the contract declares in `%` is above 100%.
+- The lot doesn't give `payable`, or the name of any of the contract's weights or deductions.
 - A clause whose conditions don't all hold deducts nothing. Otherwise its rate is the exact value of
   its formula, and is from 0 to 100%. It deducts that rate times the weight that it names, rounded
   once, to the contract's step and in its mode.
@@ -108,13 +111,14 @@ statement's table. They rely on the claims of Stet's own libraries.
 
 **Proved of which lots are settled**, under a contract that has passed `check`
 - A lot is rejected only if no figures would meet the rules above, and only one set of figures can.
-- A lot that has its results and the right units, and to which no clause applies, is paid in full.
+- A lot that meets the first three of those rules, and to which no clause applies, is paid in full.
 - Working out the figures always ends in a settlement or a rejection. It can't crash, short of
   running out of memory or stack, or meeting a percentage with about 2^56 decimal places.
 
 **Proved of what's printed**
 - The table has a row for each deduction and named weight, in the contract's order and under its own
   name. The digits in those rows, and in the delivered and payable ones, are the settled figures.
+- Apart from the delivered weight, it shows no weight or deduction that the lot also gave.
 - Read as decimals, the deductions in the table add up to its total, and that's its delivered weight
   less its payable weight.
 - When `settle` succeeds, its standard output is just the statement for the contract and lot that it

@@ -39,6 +39,27 @@ spec fn is_weight_above(name: Str, definitions: [Definition], at: Int) -> Bool {
   }
 }
 
+// However the parts of a rate are sorted, one that passes has something in %, or a division.
+pub proof fn no_rate_is_all_plain(checked: CheckedContract) {
+  spec definitions = checked.contract.definitions
+
+  claim every at, definition in definitions {
+    if definition.meaning is :deduction(deduction) {
+      not formula.has_only_plain_parts(
+        deduction.rate.terms,
+        name => unit_above(name, definitions, at) == percent,
+      )
+    }
+  } by {
+    if definition.meaning is :deduction(deduction) {
+      formula.plain_parts_stay_plain(
+        deduction.rate.terms,
+        name => unit_above(name, definitions, at) == percent,
+      )
+    }
+  }
+}
+
 table Kind   | noun: Str {
   lab_result | "a lab result"
   deduction  | "a deduction"

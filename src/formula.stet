@@ -234,6 +234,28 @@ pub proof fn scales_agree(terms: [Term], a: fn(Str) -> Bool, b: fn(Str) -> Bool)
   if not terms.is_empty() { scales_agree(terms[..terms.size - 1], a, b) }
 }
 
+// Whether nothing in the formula is in %, and nothing is divided.
+pub spec fn has_only_plain_parts(terms: [Term], is_percentage: fn(Str) -> Bool) -> Bool {
+  every term in terms {
+    match term {
+      :number(number) => number.unit != percent
+      :lab_result(name) => not is_percentage(name)
+      :apply(operator) => operator is not :divide
+    }
+  }
+}
+
+pub proof fn plain_parts_stay_plain(terms: [Term], is_percentage: fn(Str) -> Bool) {
+  claim if has_only_plain_parts(terms, is_percentage)
+      and scales_after(terms, is_percentage) is some(scales) {
+    every scale in scales { scale is :plain }
+  }
+
+  if not terms.is_empty() {
+    plain_parts_stay_plain(terms[..terms.size - 1], is_percentage)
+  }
+}
+
 // How the whole formula reads. It's none if a percentage is added to or compared with a plain
 // number. `100 - moisture` and `min(moisture, 5)` have values, but almost surely not the ones that
 // their author meant. `percentages` names the lab results that are in %.

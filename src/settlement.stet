@@ -180,7 +180,8 @@ pub spec fn is_settlement_of(settled: Settlement, checked: CheckedContract, lot:
   Settlement { places, step, delivered, figures, payable } = settled
   stated_step = checked.contract.rounding.step
 
-  // The lot has every result that a clause names, and is in the contract's units.
+  // The lot has every result that a clause names, and is in the contract's units. It has no
+  // declared result above 100%, and no figure that the contract works out.
   availability.is_available(lot, checked.contract)
     // The delivered weight is the lot's, and the step is the contract's.
     and places == max(lot.delivered.number.places, stated_step.places)
@@ -278,6 +279,16 @@ pub proof fn units_agree(settled: Settlement, checked: CheckedContract, lot: Lot
       every condition in deduction.conditions {
         lot.results.get(condition.result_name)?.unit == condition.threshold.unit
       }
+    }
+  }
+}
+
+// Nothing is paid on a percentage above 100, unless the contract has never heard of its name.
+pub proof fn percentages_are_possible(settled: Settlement, checked: CheckedContract, lot: Lot) {
+  require is_settlement_of(settled, checked, lot)
+  claim every name, measured in lot.results {
+    if measured.unit == "%" and checked.index.has(name) {
+      measured.number.digits.value() <= 100 * big.power(10, measured.number.places)
     }
   }
 }

@@ -58,6 +58,11 @@ spec fn total_shown(rows: [List<Text>], places: Int) -> Int {
   rows.sum(row => figure_in(row, deducted_column, places) else 0)
 }
 
+// The total's name has a space in it, so a lot's file can't give it.
+spec fn is_not_given(row: [Text], lot: Lot) -> Bool {
+  row.get(0) is some(name) and (name == total_name or not lot.results.has(name))
+}
+
 pub fn format(checked: CheckedContract, lot: Lot, settled: Settlement) -> Text {
   proved require is_settlement_of(settled, checked, lot)
   claim result.starts_with(unicode.format_table(table_rows(checked, lot, settled), alignments))
@@ -104,6 +109,9 @@ fn table_rows(checked: CheckedContract, lot: Lot, settled: Settlement) -> List<L
       settled.places,
     )
 
+  // Apart from the delivered weight, no figure is shown that the lot also gave.
+  claim result.size >= 4 and every row in result[2..] { is_not_given(row, lot) }
+
   unit = checked.contract.rounding.unit
   places = settled.places
   var rows = List<List<Text>>(), total = Integer.from_int(0)
@@ -113,6 +121,7 @@ fn table_rows(checked: CheckedContract, lot: Lot, settled: Settlement) -> List<L
     invariant shows_figures(rows[2..], checked.contract.definitions, settled.figures[..at], places)
     invariant total.value() == settled.figures[..at].sum(settlement.deducted)
     invariant total_shown(rows[2..], places) == total.value()
+    invariant every row in rows[2..] { is_not_given(row, lot) }
 
     proof settlement.figures_are_in_range(settled, checked, lot)
 
