@@ -213,16 +213,6 @@ spec fn scale_of_operation(operator: Operator, left: Scale, right: Scale) -> Sca
   }
 }
 
-// A clash spoils all that follows it.
-proof fn mixed_from(terms: [Term], count: Int, is_percentage: fn(Str) -> Bool) {
-  require 0 <= count <= terms.size
-  claim if scales_after(terms[..count], is_percentage) is none {
-    scales_after(terms, is_percentage) is none
-  }
-
-  if count < terms.size { mixed_from(terms[..terms.size - 1], count, is_percentage) }
-}
-
 // Only the results that a formula names make a difference.
 pub proof fn scales_agree(terms: [Term], a: fn(Str) -> Bool, b: fn(Str) -> Bool) {
   require every term in terms {
@@ -265,8 +255,6 @@ pub fn Formula.scale(self, percentages: Set<Text>) -> Scale? {
   var stack = List<Scale>()
   for done, term in @terms {
     invariant scales_after(@terms[..done], name => percentages.has(name)) == stack
-
-    proof mixed_from(@terms, done + 1, name => percentages.has(name))
 
     match term {
       :number(number) => stack.push(if number.unit == percent { :percentage } else { :plain })

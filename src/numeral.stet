@@ -72,10 +72,4 @@ proof fn padded_reads_back(number: Int, width: Int) {
 
   spec padded = decimal(number).pad_start(width, '0')
   claim are_digits(padded) and value_of_digits(padded, 10) == number
-
-  zeros_add_nothing(width - decimal(number).char_count(), decimal(number))
-}
-
-proof fn zeros_add_nothing(zeros: Int, digits: [u8]) {
-  claim value_of_digits(repeated_byte('0', zeros) + digits, 10) == value_of_digits(digits, 10)
 }

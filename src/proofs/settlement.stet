@@ -151,7 +151,6 @@ proof fn excess_is_final(
     if is_settlement_of(settled, checked, lot) {
       settlement_starts_with(settled, figures, checked, lot, delivered, step)
       prove every figure in settled.figures { deducted(figure) >= 0 }
-      prove settled.figures[..figures.size].sum(deducted) <= settled.figures.sum(deducted)
     }
   }
 }
