@@ -93,7 +93,7 @@ statement's table. They rely on the claims of Stet's own libraries.
   weight defined above it, and every other name is defined above its use, as the right kind of
   thing. Each threshold is in its result's unit, and no deduction comes off a weight twice.
 - No rate in it is a plain number, or mixes one with a percentage, by the sorting in NOTES.md.
-  Each has a division, or a number or a result in `%`.
+  Every rate has a division in it, or something that is in `%`.
 - A contract that meets those rules, and doesn't define `delivered` or `payable`, is never rejected.
 
 **Proved of every lot that's settled** (`is_settlement_of` in src/settlement.stet has the rules)
