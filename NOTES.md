@@ -1,7 +1,10 @@
 # Notes
 
 ## Open questions about the spec
-None.
+- Names are printed as given, so a spreadsheet that opens the output of `batch` may run a name such
+  as `=1+1` as a formula, or show `007` as 7. Should such names be marked or rejected?
+- Headings are case-sensitive, like a lot's names. So a column `Ash (%)` is ignored, and if no clause
+  names `ash`, nothing says so. The same goes for `Payable (kg)`. Should a near miss be rejected?
 
 ## Rules that must always hold
 1. The printed deductions add up to exactly the delivered weight less the payable weight.
@@ -15,6 +18,12 @@ None.
 8. No lot is settled by a rate that's a plain number, or on a declared result above 100%.
 9. No statement shows a weight or a deduction that the lot also gave, apart from the delivered weight.
 10. A contract and a lot with no fault are always settled.
+11. Every lot of a sheet is listed once, with the figures that it would get alone, or as rejected with
+    none.
+12. A sheet's totals are the exact sums of its settled lots, and add up across as well as down.
+13. An empty or unreadable cell never counts as zero.
+14. No name in a sheet is paid twice, and nor is a row with no name, or one named `total`.
+15. `statement` gives a lot figures only if `batch` would, and gives it the same ones.
 
 ## Other rules
 - One rejected deduction rejects the whole lot.
@@ -59,3 +68,17 @@ None.
   to the contract, and the arithmetic. Only the first stage that finds any is reported, and the last
   stops at its first. The fourth reports all of these together: missing results, wrong units, results
   above 100% and figures that the contract works out.
+- The spaces that are ignored around a cell's text include tabs, line breaks and no-break spaces
+  inside its quotes, and spaces and tabs outside them. Empty rows may come before the headings, and
+  have any number of cells.
+- A quote inside an unquoted cell is broken quoting, and so is a lone CR outside quotes. A sheet that
+  isn't UTF-8 can't be read, and exits with 2.
+- A heading is `NAME` or `NAME (UNIT)`, with any spaces around the parentheses. Any other, such as
+  `moisture %` or `payable to`, is an ignored column. Only `lot` with no unit holds the names, so a
+  result that the contract calls `lot` can have its own column, as in `lot (%)`.
+- `#` doesn't begin a comment in a sheet, so `#N/A` is unreadable and not empty.
+- Lots' names are compared after their spaces are dropped, and are case-sensitive. `statement` takes
+  NAME exactly as `batch` lists it, without the quotes.
+- A sheet's problems are reported in stages too: the contract, the quoting, the rows' lengths, and
+  then the headings together with a lack of lots. A lot's reasons are any fault in its name, and then
+  its unreadable cells and missing weight or, if there are none, what `settle` would say.
