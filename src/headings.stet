@@ -1,0 +1,91 @@
+// Which columns of a sheet hold the lots' names, their weights and the contract's lab results.
+import unicode
+import ./checks { CheckedContract, payable_name }
+import ./lot { delivered_name }
+import ./problem { Mistake, Problem, Rejected }
+import ./rows { Row }
+
+pub const lot_heading = "lot"
+
+// `columns` has the delivered weight and the declared results, by name. The rest are ignored.
+pub data Layout { names_at: Int, columns: Map<Text, Column> }
+
+pub data Column { at: Int, unit: Text }
+
+// Reports everything that's wrong with the headings.
+pub fn read(headings: Row, checked: CheckedContract) -> Layout {
+  var messages = List<Text>(), columns = Map<Text, Column>()
+  for at, heading in headings.cells {
+    add_column(edit columns, at, heading, checked) catch mistake { messages.push(mistake.message) }
+  }
+
+  if headings.cells.count(heading => heading == lot_heading) > 1 {
+    messages.push(repeated(lot_heading))
+  }
+
+  names_at = headings.cells.find_where(heading => heading == lot_heading)
+  if names_at is none { messages.push("there's no column '{lot_heading}'") }
+  for name in needed_names(checked) {
+    if not columns.has(name) and unit_of(name, checked) is some(unit) {
+      messages.push("there's no column '{with_unit(name, unit)}'")
+    }
+  }
+
+  if names_at is some(at) and messages.is_empty() { return Layout { names_at: at, columns } }
+
+  fail Rejected { problems: messages.map(message => Problem { line: headings.line, message }) }
+}
+
+pub fn with_unit(name: Str, unit: Str) -> Text { "{name} ({unit})" }
+
+// Takes a heading such as `moisture (%)` apart.
+fn name_and_unit(heading: Str) -> (Str, Str?) {
+  (name, some(rest)) = heading.cut('(') else return (heading, none)
+  unit = rest.strip_suffix(")") else return (heading, none)
+  (unicode.trim(name), unicode.trim(unit))
+}
+
+fn add_column(edit columns: Map<Text, Column>, at: Int, heading: Str, checked: CheckedContract) {
+  (name, given_unit) = name_and_unit(heading)
+  if is_worked_out(name, checked) {
+    fail Mistake { message: "'{name}' is worked out by the contract, so the sheet can't give it" }
+  }
+
+  if heading == lot_heading { return }
+  unit = unit_of(name, checked) else return
+  if columns.has(name) { fail Mistake { message: repeated(name) } }
+
+  // It's added even if its unit is wrong, so that it isn't reported as missing too.
+  columns[name] = Column { at, unit }
+  if given_unit != unit {
+    fail Mistake { message: "the heading '{heading}' has to be '{with_unit(name, unit)}'" }
+  }
+}
+
+fn repeated(name: Str) -> Text { "'{name}' has more than one column" }
+
+fn is_worked_out(name: Str, checked: CheckedContract) -> Bool {
+  at = checked.index.get(name) else return name == payable_name
+  checked.contract.definitions[at].meaning is not :lab_result(_)
+}
+
+// Returns none unless this is the delivered weight or a declared result.
+fn unit_of(name: Str, checked: CheckedContract) -> Text? {
+  if name == delivered_name { return checked.contract.rounding.unit }
+  :lab_result(unit) =
+    checked.contract.definitions[try checked.index.get(name)].meaning else return none
+  unit
+}
+
+// The delivered weight, and each result that a clause names.
+fn needed_names(checked: CheckedContract) -> Set<Text> {
+  var names = Set<Text>()
+  names.add(delivered_name)
+  for definition in checked.contract.definitions {
+    :deduction(deduction) = definition.meaning else continue
+    names.extend(deduction.rate.result_names())
+    for condition in deduction.conditions { names.add(condition.result_name) }
+  }
+
+  names
+}
