@@ -79,6 +79,6 @@
 - `#` doesn't begin a comment in a sheet, so `#N/A` is unreadable and not empty.
 - Lots' names are compared after their spaces are dropped, and are case-sensitive. `statement` takes
   NAME exactly as `batch` lists it, without the quotes.
-- A sheet's problems are reported in stages too: the contract, the quoting, the rows' lengths, and
-  then the headings together with a lack of lots. A lot's reasons are any fault in its name, and then
+- A sheet's problems are reported in stages too: the contract, the quoting, the rows' lengths, the
+  headings, and a lack of lots. A lot's reasons are any fault in its name, and then
   its unreadable cells and missing weight or, if there are none, what `settle` would say.

@@ -1,0 +1,81 @@
+import ./contract
+
+const terms = "round to 1 kg up\nresult wet in %\nresult oil in ml/100g"
+
+const heading_row = "note,wet (%),lot,delivered (kg),oil (ml/100g)"
+
+fn entries_in(text: Str) -> List<Entry> { parse(text, checks.check(contract.parse(terms))) }
+
+fn reading_of(delivered: Str, wet: Str, oil: Str) -> Reading {
+  entries_in("{heading_row}\nn/a,\"{wet}\",A,\"{delivered}\",\"{oil}\"")[0].reading
+}
+
+test "each row after the headings is a lot, with its name and its line" {
+  expect entries_in("{heading_row}\n\"a\nb\",12.50,K-1,900,2\n\n,1,,8,3") == [
+    Entry {
+      line: 2,
+      name: "K-1",
+      reading: :lot(lot.parse("delivered = 900 kg\nwet = 12.50%\noil = 2 ml/100g")),
+    },
+    Entry {
+      line: 5,
+      name: "",
+      reading: :lot(lot.parse("delivered = 8 kg\nwet = 1%\noil = 3 ml/100g")),
+    },
+  ]
+}
+
+test "a cell may repeat its heading's unit" {
+  gap = each("", " ", " \t")
+  expect reading_of("900{gap}kg", "12.5{gap}%", "100{gap}ml/100g")
+    == reading_of("900", "12.5", "100")
+}
+
+test "an empty cell is something that the lot doesn't give" {
+  empty = each("", " ")
+  expect reading_of("900", empty, "0") == :lot(lot.parse("delivered = 900 kg\noil = 0 ml/100g"))
+  expect reading_of(empty, "1", "1") == :unreadable(["the delivered weight isn't given"])
+}
+
+test "a cell that isn't a plain number in its heading's unit is never guessed at" {
+  cell = each(
+    "1,5",
+    "1 500",
+    "-1",
+    "+1",
+    "<0.1",
+    "1.",
+    ".5",
+    "1e3",
+    "1_0",
+    "n/a",
+    "#N/A",
+    "1 # oven",
+    "%",
+    "1%%",
+    "1 ppm",
+    "1 KG",
+    "１",
+  )
+  expect reading_of(cell, cell, "2") == :unreadable([
+    "for 'wet', expected a number such as 12 or 0.5, in %, but found '{cell}'",
+    "for 'delivered', expected a number such as 12 or 0.5, in kg, but found '{cell}'",
+  ])
+}
+
+test "a cell is read just as a lot's file would read it" {
+  cell = each("", "0", "15") + each("", ".", ",", " ") + each("", "50", "e3") + each("", " ", ".")
+  from_file: Lot? = lot.parse("delivered = {cell} kg") catch _ { none }
+  reading = reading_of(cell + each("", "kg"), "", "")
+  if from_file is some(measured) {
+    expect reading == :lot(measured)
+  } else {
+    expect reading is :unreadable(_)
+  }
+}
+
+test "a sheet needs a lot" {
+  expect entries_in(each("", "\u{feff}", heading_row, "{heading_row}\n,,,,\n")) fails Rejected {
+    problems: [Problem { line: none, message: "the sheet has no lots" }],
+  }
+}
