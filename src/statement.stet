@@ -13,7 +13,7 @@ const rate_places = 4
 
 const alignments: List<unicode.Align> = [:left, :right, :right]
 
-const total_name = "total deducted"
+pub const total_name = "total deducted"
 
 // The columns that hold figures.
 const deducted_column = 1
