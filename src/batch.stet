@@ -22,6 +22,15 @@ pub fn settle(checked: CheckedContract, entries: [Entry]) -> List<Listing> {
   })
 }
 
+pub fn problems(listings: [Listing]) -> List<Problem> {
+  var found = List<Problem>()
+  for listing in listings {
+    if listing.outcome is :rejected(reasons) { found.extend(reasons) }
+  }
+
+  found
+}
+
 // `row_count` is how many rows have the entry's name.
 fn outcome_of(checked: CheckedContract, entry: Entry, row_count: Int) -> Outcome {
   var reasons = List<Text>()

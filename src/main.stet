@@ -2,23 +2,31 @@
 import cli
 import io
 import system
+import ./batch
 import ./checks { CheckedContract }
 import ./contract
 import ./lot { Lot }
 import ./problem { Rejected }
 import ./settlement
+import ./sheet { Entry }
 import ./statement
+import ./summary
 
 // Works out a spice lot's payable weight from a contract's clauses and the lot's lab results.
 data Options { command: Command }
 
 type Command =
-  | settle(contract: cli.File, lot: cli.File)  // print a lot's deductions and payable weight
-  | check(contract: cli.File)                  // check a contract, without a lot
+  | settle(contract: cli.File, lot: cli.File)   // print a lot's deductions and payable weight
+  | check(contract: cli.File)                   // check a contract, without a lot
+  | batch(contract: cli.File, sheet: cli.File)  // settle every lot of a comma-separated sheet
 
 Options is cli.Cli { command as "COMMAND" }
 
-type Failure = rejected(messages: List<Text>) | read_failed(Text) | write_failed(Text)
+type Failure =
+  | rejected(messages: List<Text>)
+  | lots_rejected(messages: List<Text>)  // The rest of the sheet has been settled and printed.
+  | read_failed(Text)
+  | write_failed(Text)
 
 // Nothing else writes to standard output, apart from the help.
 claim never uses Stdout except [run, cli.read, cli.report]
@@ -39,6 +47,11 @@ fn load_contract(file: cli.File) -> CheckedContract {
 fn load_lot(file: cli.File) -> Lot {
   text = read_text(file)
   lot.parse(text) catch rejected { fail rejection(file, rejected) }
+}
+
+fn load_sheet(file: cli.File, checked: CheckedContract) -> List<Entry> {
+  text = read_text(file)
+  sheet.parse(text, checked) catch rejected { fail rejection(file, rejected) }
 }
 
 fn settle(contract_file: cli.File, lot_file: cli.File) -> Text {
@@ -64,6 +77,14 @@ fn settle(contract_file: cli.File, lot_file: cli.File) -> Text {
   statement.format(checked, measured, settled)
 }
 
+// Returns the summary, and the reasons for the lots that it lists as rejected.
+fn settle_sheet(contract_file: cli.File, sheet_file: cli.File) -> (Text, List<Text>) {
+  checked = load_contract(contract_file)
+  listings = batch.settle(checked, load_sheet(sheet_file, checked))
+  messages = batch.problems(listings).map(problem => problem.describe(sheet_file.text()))
+  (summary.format(checked, listings), messages)
+}
+
 fn run(command: Command) {
   // What `settle` prints is its whole statement and nothing else.
   claim if succeeds and command is :settle(contract_file, lot_file) {
@@ -78,17 +99,25 @@ fn run(command: Command) {
   claim if fails :rejected(_) { io.printed() == "".bytes }
   claim if succeeds { checks.check returned _ and settlement.settle never failed }
 
-  output = match command {
-    :settle(contract_file, lot_file) => settle(contract_file, lot_file)
+  (output, messages): (Text, List<Text>) = match command {
+    :settle(contract_file, lot_file) => (settle(contract_file, lot_file), [])
     :check(contract_file) => {
       _ = load_contract(contract_file)
-      "The contract is valid.\n"
+      ("The contract is valid.\n", [])
     }
+    :batch(contract_file, sheet_file) => settle_sheet(contract_file, sheet_file)
   }
 
   io.with_stdout(add => add(output)) catch e {
     fail Failure.write_failed("the output is incomplete: {e.text()}")
   }
+
+  if not messages.is_empty() { fail Failure.lots_rejected(messages) }
+}
+
+fn report_reasons(exit_code: u8, messages: [Text]) -> u8 {
+  for message in messages { Log.line(system.unquoted_line(message)) }
+  exit_code
 }
 
 fn report_error(exit_code: u8, message: Str) -> u8 {
@@ -99,10 +128,8 @@ fn main() -> u8 {
   options = cli.read<Options>("allowance") catch e { return cli.report(e) }
   run(options.command) catch failure {
     return match failure {
-      :rejected(messages) => {
-        for message in messages { Log.line(system.unquoted_line(message)) }
-        1
-      }
+      :rejected(messages) => report_reasons(1, messages)
+      :lots_rejected(messages) => report_reasons(4, messages)
       :read_failed(message) => report_error(2, message)
       :write_failed(message) => report_error(3, message)
     }

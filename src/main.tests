@@ -242,3 +242,164 @@ test "a reader that goes away ends the tool with 141" with scenarios {
     expect process.wait_for_exit(1m) == 141
   })
 }
+
+const sheet_contract = """
+  round to 0.01 kg half_up
+  result foreign_matter in %
+  result moisture in %
+  deduct cleaning = foreign_matter - 1% of delivered when foreign_matter > 1%
+  weight cleaned = delivered - cleaning
+  deduct drying = (moisture - 12%) / 88% of cleaned when moisture > 12%
+  """
+
+const sheet_headings = "lot,delivered (kg),foreign_matter (%),moisture (%)"
+
+const mixed_sheet = """
+  {sheet_headings}
+  K-1,12500,2.1,13.5
+  K-2,8000,0.8,
+  K-3,4000,1.5,135
+  K-4,3000,<0.1,12.5
+  K-5,6000,1.0,12.0
+  K-6,5000,1.2,13
+  K-7,2200,0.5,14
+  K-6,5000,1.2,13
+  TOTAL,45700,1.2,13
+
+  """
+
+fn with_sheet(text: Str, scene: fn()) {
+  with_tool(() => {
+    write_file("contract", sheet_contract)
+    write_file("a.csv", text)
+    scene()
+  })
+}
+
+test "a sheet is settled as a spreadsheet saves it" with scenarios {
+  saved = """
+    \u{feff}supplier,moisture (%),lot,delivered (kg),foreign_matter (%)
+    "Hill Estate, Block 2",13.5%,K-1,12500,2.1
+    ,,,,
+    n/a, 11.8 ,"K-2, part ""b\"\"",8000 kg,0.8
+    ,12.4,K-3,4000.125,1.5
+
+    """
+  expected = """
+    lot,status,delivered (kg),cleaning (kg),cleaned (kg),drying (kg),total deducted (kg),payable (kg)
+    K-1,settled,12500.00,137.50,12362.50,210.72,348.22,12151.78
+    "K-2, part ""b\"\"",settled,8000.00,0.00,8000.00,0.00,0.00,8000.00
+    K-3,settled,4000.125,20.000,3980.125,18.090,38.090,3962.035
+    total,3 of 3 settled,24500.125,157.500,24342.625,228.810,386.310,24113.815
+
+    """
+  with_sheet(saved.replace("\n", "\r\n"), () => {
+    expect run_command("batch contract a.csv") == CommandResult { stdout: expected }
+  })
+}
+
+test "rejected lots are listed with no figures, and their reasons are given" with scenarios {
+  stdout = """
+    lot,status,delivered (kg),cleaning (kg),cleaned (kg),drying (kg),total deducted (kg),payable (kg)
+    K-1,settled,12500.00,137.50,12362.50,210.72,348.22,12151.78
+    K-2,rejected,,,,,,
+    K-3,rejected,,,,,,
+    K-4,rejected,,,,,,
+    K-5,settled,6000.00,0.00,6000.00,0.00,0.00,6000.00
+    K-6,rejected,,,,,,
+    K-7,settled,2200.00,0.00,2200.00,50.00,50.00,2150.00
+    K-6,rejected,,,,,,
+    TOTAL,rejected,,,,,,
+    total,3 of 9 settled,20700.00,137.50,20562.50,260.72,398.22,20301.78
+
+    """
+  stderr = """
+    a.csv:3: lot 'K-2': deduction 'drying' needs the lab result 'moisture', which the lot doesn't give (line 6 of the contract)
+    a.csv:4: lot 'K-3': 'moisture' can't be above 100%, but the lot gives 135% (line 3 of the contract)
+    a.csv:5: lot 'K-4': for 'foreign_matter', expected a number such as 12 or 0.5, in %, but found '<0.1'
+    a.csv:7: lot 'K-6': 2 rows have this name
+    a.csv:9: lot 'K-6': 2 rows have this name
+    a.csv:10: lot 'TOTAL': a row with this name is taken for a sum row
+
+    """
+  with_sheet(mixed_sheet, () => {
+    expect run_command("batch contract a.csv") == CommandResult { exit_code: 4, stdout, stderr }
+  })
+}
+
+test "a lot may leave out a result that no clause names, but not misspell a number" with scenarios {
+  text = """
+    lot,delivered (kg),oil (ml/100g),ash (%)
+    A,1010,1.9,
+    B,1010,1.9 ml/100g,6
+    C,999.999,1.9%,6
+    ,1010,1.9,6
+    D,"1,010",1.9,6
+
+    """
+  stdout = """
+    lot,status,delivered (kg),low_oil (kg),total deducted (kg),payable (kg)
+    A,settled,1010.0,5.5,5.5,1004.5
+    B,settled,1010.0,5.5,5.5,1004.5
+    C,rejected,,,,
+    ,rejected,,,,
+    D,rejected,,,,
+    total,2 of 5 settled,2020.0,11.0,11.0,2009.0
+
+    """
+  stderr = """
+    a.csv:4: lot 'C': for 'oil', expected a number such as 12 or 0.5, in ml/100g, but found '1.9%'
+    a.csv:5: lot '': it has no name
+    a.csv:6: lot 'D': for 'delivered', expected a number such as 12 or 0.5, in kg, but found '1,010'
+
+    """
+  with_sheet(text, () => {
+    write_file(
+      "contract",
+      """
+        round to 0.5 kg up
+        result oil in ml/100g
+        result ash in %
+        deduct low_oil = (2.0 - oil) * 5% of delivered when oil < 2.0 ml/100g
+        """,
+    )
+    expect run_command("batch contract a.csv") == CommandResult { exit_code: 4, stdout, stderr }
+  })
+}
+
+test "a sheet that's rejected as a whole gets no figures" with scenarios {
+  (text, message) = each(
+    (
+      "lot,delivered (kg),cleaned (kg),foreign_matter (%),moisture (%)\nK-1,12500,,2.1,13.5\n",
+      "a.csv:1: 'cleaned' is worked out by the contract, so the sheet can't give it",
+    ),
+    (
+      "lot,delivered (lb),foreign_matter (%),moisture (%)\nK-1,12500,2.1,13.5\n",
+      "a.csv:1: the heading 'delivered (lb)' has to be 'delivered (kg)'",
+    ),
+    (
+      "{sheet_headings}\nK-1,12500,2.1,13.5\nK-2,8000,0,8,13.5\n",
+      "a.csv:3: the row has 5 cells, but the sheet has 4 headings",
+    ),
+    ("{sheet_headings}\nK-1,12500,2.1,13.5\n\"K-2,1,1,1\n", "a.csv:3: a quote isn't closed"),
+    (sheet_headings, "a.csv: the sheet has no lots"),
+  )
+  command = "batch contract a.csv"
+  with_sheet(text, () => {
+    expect run_command(command) == rejected([message])
+
+    write_file("contract", "round to 1 kg up\nweight net = gross")
+    expect run_command(command) == rejected(["contract:2: 'gross' isn't defined"])
+  })
+}
+
+test "a sheet that can't be read exits with 2, and a closed pipe with 141" with scenarios {
+  with_sheet(mixed_sheet, () => {
+    process = start_command("batch contract a.csv")
+    process.close_output()
+    expect process.wait_for_exit(1m) == 141
+
+    write_file("latin.csv", concat([mixed_sheet, [0xe9]]))
+    expect run_command("batch contract {each("latin.csv", "missing.csv", "")}").exit_code == 2
+  })
+}
