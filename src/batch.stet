@@ -1,5 +1,6 @@
 // Settles the lots of a sheet. Each stands alone, except that no name is paid twice.
 import ./checks { CheckedContract }
+import ./lot { Lot }
 import ./problem { Problem, Rejected }
 import ./settlement { Settlement }
 import ./sheet { Entry }
@@ -20,6 +21,28 @@ pub fn settle(checked: CheckedContract, entries: [Entry]) -> List<Listing> {
     name: entry.name,
     outcome: outcome_of(checked, entry, row_counts[entry.name]),
   })
+}
+
+// Settles one lot as `settle` would, without working out the others.
+pub fn settle_named(checked: CheckedContract, entries: [Entry], name: Str) -> (Lot, Settlement) {
+  row_count = entries.count(entry => entry.name == name)
+  var found = List<Problem>()
+  for entry in entries {
+    if entry.name != name { continue }
+    match outcome_of(checked, entry, row_count) {
+      :settled(settled) => {
+        :lot(lot) = entry.reading else panic("a lot that's settled has been read")
+        return (lot, settled)
+      }
+      :rejected(reasons) => found.extend(reasons)
+    }
+  }
+
+  if row_count == 0 {
+    found.push(Problem { line: none, message: "no lot is named '{name}'" })
+  }
+
+  fail Rejected { problems: found }
 }
 
 pub fn problems(listings: [Listing]) -> List<Problem> {

@@ -19,6 +19,8 @@ type Command =
   | settle(contract: cli.File, lot: cli.File)   // print a lot's deductions and payable weight
   | check(contract: cli.File)                   // check a contract, without a lot
   | batch(contract: cli.File, sheet: cli.File)  // settle every lot of a comma-separated sheet
+  // print the statement for one lot of a sheet
+  | statement(contract: cli.File, sheet: cli.File, name: cli.AnyText)
 
 Options is cli.Cli { command as "COMMAND" }
 
@@ -85,6 +87,16 @@ fn settle_sheet(contract_file: cli.File, sheet_file: cli.File) -> (Text, List<Te
   (summary.format(checked, listings), messages)
 }
 
+fn settle_named(contract_file: cli.File, sheet_file: cli.File, name: Str) -> Text {
+  checked = load_contract(contract_file)
+  entries = load_sheet(sheet_file, checked)
+  (measured, settled) = batch.settle_named(checked, entries, name) catch rejected {
+    fail rejection(sheet_file, rejected)
+  }
+
+  "Lot {name}\n\n{statement.format(checked, measured, settled)}"
+}
+
 fn run(command: Command) {
   // What `settle` prints is its whole statement and nothing else.
   claim if succeeds and command is :settle(contract_file, lot_file) {
@@ -106,6 +118,8 @@ fn run(command: Command) {
       ("The contract is valid.\n", [])
     }
     :batch(contract_file, sheet_file) => settle_sheet(contract_file, sheet_file)
+    :statement(contract_file, sheet_file, name) =>
+      (settle_named(contract_file, sheet_file, name.text()), [])
   }
 
   io.with_stdout(add => add(output)) catch e {
