@@ -91,10 +91,17 @@ fn total_row(checked: CheckedContract, listings: [Listing], columns: [Column]) -
 
 // Counts in units of the given decimal place.
 fn Column.total(self, listings: [Listing], places: Size) -> Integer {
-  var total = Integer.from_int(0)
+  // Lots with the same places are added first, so that one long weight doesn't lengthen them all.
+  var subtotals = Map<Size, Integer>()
   for listing in listings {
     :settled(settled) = listing.outcome else continue
-    total = total.add(@figure(settled).mul(power_of_ten(places - settled.places)))
+    edit subtotal = subtotals.get_or_insert(settled.places, Integer.from_int(0))
+    subtotal = subtotal.add(@figure(settled))
+  }
+
+  var total = Integer.from_int(0)
+  for own_places, subtotal in subtotals {
+    total = total.add(subtotal.mul(power_of_ten(places - own_places)))
   }
 
   total
