@@ -232,3 +232,78 @@ pub fn Case.lot_text(self) -> Text {
 
   text
 }
+
+// `case` is the row as a lot of its own. `garbled` is a column in which it has no number.
+pub data SheetRow { name: Text, case: Case, garbled: Text? }
+
+// `columns` has the names in the headings, in their order.
+pub data Sheet { terms: Case, columns: List<Text>, rows: List<SheetRow> }
+
+pub fn draw_sheet(seed: u64) -> Sheet {
+  var rng = random.new(seed)
+  terms = draw(seed)
+  var columns: List<Text> = ["lot", "delivered", "moisture", "stones", "oil", "supplier"]
+  if rng.chance(0.1) { _ = columns.remove(rng.below(columns.size)) }
+  if rng.chance(0.1) {
+    columns.push(pick(edit rng, columns + ["payable", "n0", "n5"]))
+  }
+
+  rng.shuffle(edit columns)
+  rows = List.filled_by(1 + rng.below(6), _ => draw_row(edit rng, terms, columns))
+  Sheet { terms, columns, rows }
+}
+
+fn draw_row(edit rng: Rng, terms: Case, columns: [Text]) -> SheetRow {
+  other = draw(u64(rng.below(1 << 60)))
+  var results = copy other.results
+  results.retain((analysis, _) => columns.has(analysis.name))
+  name: Text = if rng.chance(0.3) {
+    pick(edit rng, ["", "total", "Total", "k-1", "a, \"b\"", "a\nb"])
+  } else {
+    "K-{rng.below(20)}"
+  }
+
+  SheetRow {
+    name,
+    case: Case { ..terms, delivered: other.delivered, results, others: Map() },
+    garbled: if rng.chance(0.1) { pick(edit rng, columns) } else { none },
+  }
+}
+
+fn unit_of(column: Str) -> Text {
+  if Analysis.from_name(column) is some(analysis) { analysis.unit } else { "kg" }
+}
+
+fn SheetRow.cell(self, column: Str, edit rng: Rng) -> Text {
+  if column == "lot" { return @name }
+  if @garbled == column { return pick(edit rng, ["n/a", "<0.1", "1,5", "#REF!", "-"]) }
+  reading = if Analysis.from_name(column) is some(analysis) {
+    @case.results.get(analysis) else return ""
+  } else {
+    @case.delivered
+  }
+
+  is_bare = reading.unit == unit_of(column) and rng.chance(0.7)
+  if is_bare { reading.number.text() } else { reading.number.with_unit(reading.unit) }
+}
+
+pub fn quoted_if_needed(cell: Str) -> Text {
+  if cell.chars.any(c => c is ',' | '"' | '\n') { "\"{cell.replace("\"", "\"\"")}\"" } else { cell }
+}
+
+pub fn Sheet.text(self, seed: u64) -> Text {
+  var rng = random.new(seed)
+  end = pick(edit rng, ["\n", "\r\n", "\n,,\n"])
+  headings = @columns.map(name => if name == "lot" { "lot" } else { "{name} ({unit_of(name)})" })
+  var text = pick(edit rng, ["", "\u{feff}"]) + headings.join(",")
+  for row in @rows {
+    cells = @columns.map(column => {
+      gap = pick(edit rng, ["", "", " "])
+      gap + quoted_if_needed(gap + row.cell(column, edit rng)) + gap
+    })
+
+    text.add(end + cells.join(","))
+  }
+
+  text
+}

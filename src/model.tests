@@ -1,12 +1,17 @@
 // Compares whole statements and rejections with a plain model, on drawn contracts and lots. The
 // model is written from README.md and NOTES.md, and uses nothing of the program's.
 import big { Integer }
-import ./cases { Analysis, Case, Clause, Condition, Mode, Number, Rate, first_line }
+import ./batch
+import ./cases {
+  Analysis, Case, Clause, Condition, Mode, Number, Rate, Sheet, SheetRow, first_line,
+}
 import ./checks
 import ./contract
 import ./lot
 import ./settlement
+import ./sheet
 import ./statement
+import ./summary
 
 // Each reason for a rejection, and words that its message has and no later reason's does.
 table Reason          | words: Str {
@@ -274,7 +279,11 @@ fn actual(case: Case) -> Outcome {
     return :rejected(Fault { line: first.line, reason })
   }
 
-  :settled(text.lines().map(line => line.words().list().join(" ")))
+  :settled(single_spaced(text))
+}
+
+fn single_spaced(text: Str) -> List<Text> {
+  text.lines().map(line => line.words().list().join(" "))
 }
 
 // The files are compared too, so that a failure shows them.
@@ -317,5 +326,120 @@ test "damaged input is settled or rejected, and never crashes" (
   expect statement.format(checked, measured, settled).contains("\npayable ")
 }
 
+fn is_rejected_whole(drawn: Sheet) -> Bool {
+  check_names(drawn.terms) catch _ { return true }
+  var needed: List<Text> = ["lot", "delivered"], worked_out: List<Text> = ["payable"]
+  for at, line in drawn.terms.lines {
+    worked_out.push("n{at}")
+    :clause(clause) = line else continue
+    for analysis in analyses_in(clause.rate) { needed.push(analysis.name) }
+    for condition in clause.conditions { needed.push(condition.analysis.name) }
+  }
+
+  needed.any(name => not drawn.columns.has(name)) or drawn.columns.any(name => {
+    is_repeated = drawn.columns.count(other => other == name) > 1
+    worked_out.has(name) or (is_repeated and name != "supplier")
+  })
+}
+
+// Returns the lines of the lot's statement, or none if it's rejected.
+fn modeled_in_sheet(lot_row: SheetRow, drawn: Sheet) -> List<Text>? {
+  name = lot_row.name
+  if name == "" or name.upper_ascii() == "TOTAL" { return none }
+  if drawn.rows.count(other => other.name == name) > 1 { return none }
+  if lot_row.garbled is some(column)
+      and (column == "delivered" or Analysis.from_name(column) is not none) {
+    return none
+  }
+
+  if modeled(lot_row.case) is :settled(lines) { lines } else { none }
+}
+
+// Takes each lot's figures from the lines of its own statement, and adds up their digits.
+fn modeled_summary(drawn: Sheet) -> Text {
+  titles: List<Text> = ["delivered"]
+    + List.filled_by(drawn.terms.lines.size, at => "n{at}")
+    + ["total deducted", "payable"]
+  var text = "lot,status,{titles.map(title => "{title} (kg)").join(",")}\n"
+  var settled = List<List<Text>>(), places = drawn.terms.step.places
+  for lot_row in drawn.rows {
+    text.add(cases.quoted_if_needed(lot_row.name))
+    if modeled_in_sheet(lot_row, drawn) is some(lines) {
+      figures: List<Text> =
+        List.filled_by(titles.size, at => copy lines[at + 1][titles[at].size + 1..].cut(' ').0)
+      text.add(",settled,{figures.join(",")}\n")
+      settled.push(figures)
+      places = max(places, lot_row.case.delivered.number.places)
+    } else {
+      text.add(",rejected{",".repeat(titles.size)}\n")
+    }
+  }
+
+  text.add("total,{settled.size} of {drawn.rows.size} settled")
+  for at in 0..titles.size {
+    var sum = Integer.from_int(0)
+    for figures in settled {
+      (whole, decimals) = figures[at].cut('.')
+      digits = "{whole}{(decimals else "").pad_end(places, '0')}"
+      sum = sum.add(Integer.parse_decimal(digits) else panic("a figure is a number"))
+    }
+
+    text.add(",{cases.with_places("{sum}", places)}")
+  }
+
+  text + "\n"
+}
+
+// Compares the summary and each lot's statement. Returns how many lots were settled.
+fn expect_sheet_agreement(seed: u64) -> Int {
+  drawn = cases.draw_sheet(seed)
+  (terms, text) = (drawn.terms.contract_text(), drawn.text(seed))
+  (checked, entries) = {
+    passed = checks.check(contract.parse(terms))
+    (passed, sheet.parse(text, passed))
+  } catch _ {
+    expect (terms, text, is_rejected_whole(drawn)) == (terms, text, true)
+    return 0
+  }
+
+  expect (terms, text, is_rejected_whole(drawn)) == (terms, text, false)
+  printed = summary.format(checked, batch.settle(checked, entries))
+  expect (terms, text, printed) == (terms, text, modeled_summary(drawn))
+  for lot_row in drawn.rows {
+    lines: List<Text>? = {
+      (measured, settled) = batch.settle_named(checked, entries, lot_row.name)
+      single_spaced(statement.format(checked, measured, settled))
+    } catch _ {
+      none
+    }
+
+    expect (terms, text, lines) == (terms, text, modeled_in_sheet(lot_row, drawn))
+  }
+
+  drawn.rows.count(lot_row => modeled_in_sheet(lot_row, drawn) is not none)
+}
+
+test "the program agrees with the model on a sheet" (seed: u64) { _ = expect_sheet_agreement(seed) }
+
+test "they agree on sheets that often have several lots to add up" {
+  var added_count = 0
+  for seed in 0..1000 {
+    if expect_sheet_agreement(u64(seed)) > 1 { added_count += 1 }
+  }
+
+  expect added_count > 300
+}
+
+test "a damaged sheet is settled or rejected, and never crashes" (position: u16, new_byte: u8?) {
+  var damaged = copy pepper_sheet
+  index = Int(position) % damaged.size
+  if new_byte is some(byte) { damaged[index] = byte } else { damaged.truncate(index) }
+
+  checked = checks.check(contract.parse(pepper_contract.utf8_lossy()))
+  entries = sheet.parse(damaged.utf8_lossy(), checked) catch _ { return }
+  expect summary.format(checked, batch.settle(checked, entries)).contains("\ntotal,")
+}
+
+const pepper_sheet: [u8] = embed "../examples/pepper.csv"
 const pepper_contract: [u8] = embed "../examples/pepper.contract"
 const pepper_lot: [u8] = embed "../examples/pepper.lot"
