@@ -81,6 +81,8 @@ fn settle(contract_file: cli.File, lot_file: cli.File) -> Text {
 
 // Returns the summary, and the reasons for the lots that it lists as rejected.
 fn settle_sheet(contract_file: cli.File, sheet_file: cli.File) -> (Text, List<Text>) {
+  claim if succeeds and result.1.is_empty() { settlement.settle never failed }
+
   checked = load_contract(contract_file)
   listings = batch.settle(checked, load_sheet(sheet_file, checked))
   messages = batch.problems(listings).map(problem => problem.describe(sheet_file.text()))

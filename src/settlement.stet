@@ -195,7 +195,7 @@ pub spec fn is_settlement_of(settled: Settlement, checked: CheckedContract, lot:
     and 0 <= payable.value() <= delivered.value()
 }
 
-spec fn can_be_settled(checked: CheckedContract, lot: Lot) -> Bool {
+pub spec fn can_be_settled(checked: CheckedContract, lot: Lot) -> Bool {
   any settled: Settlement { is_settlement_of(settled, checked, lot) }
 }
 

@@ -10,7 +10,9 @@ import ./rows
 // A lot's row, which begins on `line`.
 pub data Entry { line: Int, name: Text, reading: Reading }
 
-pub type Reading = lot(Lot) | unreadable(reasons: List<Text>)
+pub type Reading = lot(Lot) | unreadable(Reasons)
+
+pub type Reasons = List<Text> where not it.is_empty()
 
 // Fails only for a fault of the whole sheet. A fault in one lot's cells is kept in its entry.
 pub fn parse(text: Str, checked: CheckedContract) -> List<Entry> {
