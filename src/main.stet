@@ -109,6 +109,16 @@ fn run(command: Command) {
     }
   }
 
+  // So is what `statement` prints, and `batch` prints its whole summary even if it rejects some
+  // lots.
+  claim if succeeds and command is :statement(_, _, _) {
+    any settle_named(_, _, _) returned text { io.printed() == text.bytes }
+  }
+
+  claim if command is :batch(_, _) and (succeeds or fails :lots_rejected(_)) {
+    any summary.format(_, _) returned text { io.printed() == text.bytes }
+  }
+
   // A rejection prints nothing there, and is never hidden.
   claim if fails :rejected(_) { io.printed() == "".bytes }
   claim if succeeds { checks.check returned _ and settlement.settle never failed }

@@ -91,6 +91,48 @@ spec fn shows_totals(row: [Text], listings: [Listing], columns: [Column], places
   }
 }
 
+spec fn Column.is_deduction(self, definitions: [Definition]) -> Bool {
+  self is :defined(at) and definitions.get(at)?.meaning is some(:deduction(_))
+}
+
+// The totals add up across. Those of the deductions make the total deducted, and that's the
+// difference between the delivered and the payable totals.
+pub proof fn totals_add_up(
+  listings: [Listing],
+  columns: [Column],
+  checked: CheckedContract,
+  places: Int,
+) {
+  spec definitions = checked.contract.definitions
+  spec total_deducted = Column.deducted.sum(listings, places)
+
+  require are_settled_under(listings, checked), are_columns_for(columns, definitions)
+
+  claim total_deducted == columns.sum(column => {
+    if column.is_deduction(definitions) { column.sum(listings, places) } else { 0 }
+  })
+
+  claim total_deducted
+    == Column.delivered.sum(listings, places) - Column.payable.sum(listings, places)
+
+  settled_are_balanced(listings, checked)
+  differences_add_up(listings, places)
+  prove every listing in listings {
+    Column.deducted.share(listing, places)
+      == columns.sum(column => deducted_share(column, listing, definitions, places))
+  } by {
+    shares_add_up(listing, columns, checked, places)
+  }
+
+  sum_by_rows_or_columns(
+    listings,
+    columns,
+    (listing, column) => deducted_share(column, listing, definitions, places),
+    listing => Column.deducted.share(listing, places),
+    column => if column.is_deduction(definitions) { column.sum(listings, places) } else { 0 },
+  )
+}
+
 pub fn format(checked: CheckedContract, listings: [Listing]) -> Text {
   proved require are_settled_under(listings, checked)
 

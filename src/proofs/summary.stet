@@ -53,3 +53,68 @@ proof fn subtotal_adds(
 
   map_sum_with(subtotals.entry_list(), own_places, subtotal, entry => scaled(entry, places))
 }
+
+proof fn differences_add_up(listings: [Listing], places: Int) {
+  require are_balanced(listings)
+  claim Column.deducted.sum(listings, places)
+    == Column.delivered.sum(listings, places) - Column.payable.sum(listings, places)
+
+  if not listings.is_empty() { differences_add_up(listings[..listings.size - 1], places) }
+}
+
+spec fn deducted_share(
+  column: Column,
+  listing: Listing,
+  definitions: [Definition],
+  places: Int,
+) -> Int {
+  if column.is_deduction(definitions) { column.share(listing, places) } else { 0 }
+}
+
+spec fn deducted_value(column: Column, settled: Settlement, definitions: [Definition]) -> Int {
+  if column.is_deduction(definitions) { column.value(settled) } else { 0 }
+}
+
+// One lot's shares of the totals add up across.
+proof fn shares_add_up(listing: Listing, columns: [Column], checked: CheckedContract, places: Int) {
+  spec definitions = checked.contract.definitions
+
+  require are_settled_under([listing], checked), are_columns_for(columns, definitions)
+
+  claim Column.deducted.share(listing, places)
+    == columns.sum(column => deducted_share(column, listing, definitions, places))
+
+  :settled(settled) = listing.outcome else return
+  defined = columns[1..columns.size - 2]
+  deductions_have_columns(defined, definitions.size, settled, definitions)
+  prove columns == [:delivered] + defined + [:deducted, :payable]
+  sum_scaled(
+    columns,
+    big.power(10, places - settled.places),
+    column => deducted_value(column, settled, definitions),
+    column => deducted_share(column, listing, definitions, places),
+  )
+}
+
+// The columns for the first `count` definitions hold all of their deductions, once each.
+proof fn deductions_have_columns(
+  columns: [Column],
+  count: Int,
+  settled: Settlement,
+  definitions: [Definition],
+) {
+  require 0 <= count <= definitions.size, settled.figures.size == definitions.size
+  require every at, figure in settled.figures {
+    (figure is :deduction(_)) == (definitions[at].meaning is :deduction(_))
+  }
+
+  require are_defined_by(columns, definitions[..count])
+  decreases count
+  claim columns.sum(column => deducted_value(column, settled, definitions))
+    == settled.figures[..count].sum(deducted)
+
+  if count == 0 { return }
+  has_column = definitions[count - 1].meaning is not :lab_result(_)
+  earlier = if has_column { columns[..columns.size - 1] } else { columns }
+  deductions_have_columns(earlier, count - 1, settled, definitions)
+}
