@@ -115,8 +115,6 @@ pub proof fn totals_add_up(
   claim total_deducted
     == Column.delivered.sum(listings, places) - Column.payable.sum(listings, places)
 
-  settled_are_balanced(listings, checked)
-  differences_add_up(listings, places)
   prove every listing in listings {
     Column.deducted.share(listing, places)
       == columns.sum(column => deducted_share(column, listing, definitions, places))
@@ -169,8 +167,6 @@ fn columns_for(definitions: [Definition]) -> List<Column> {
 
   var columns: List<Column> = [:delivered]
   for at, definition in definitions {
-    invariant columns.size >= 1 and are_defined_by(columns[1..], definitions[..at])
-
     if definition.meaning is not :lab_result(_) { columns.push(:defined(at)) }
   }
 

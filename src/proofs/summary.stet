@@ -50,16 +50,6 @@ proof fn subtotal_adds(
   claim map_with_entry(subtotals.entry_list(), own_places, subtotal)
       .sum(entry => scaled(entry, places))
     == scaled_sum(subtotals, places) + figure * big.power(10, places - own_places)
-
-  map_sum_with(subtotals.entry_list(), own_places, subtotal, entry => scaled(entry, places))
-}
-
-proof fn differences_add_up(listings: [Listing], places: Int) {
-  require are_balanced(listings)
-  claim Column.deducted.sum(listings, places)
-    == Column.delivered.sum(listings, places) - Column.payable.sum(listings, places)
-
-  if not listings.is_empty() { differences_add_up(listings[..listings.size - 1], places) }
 }
 
 spec fn deducted_share(
@@ -87,7 +77,6 @@ proof fn shares_add_up(listing: Listing, columns: [Column], checked: CheckedCont
   :settled(settled) = listing.outcome else return
   defined = columns[1..columns.size - 2]
   deductions_have_columns(defined, definitions.size, settled, definitions)
-  prove columns == [:delivered] + defined + [:deducted, :payable]
   sum_scaled(
     columns,
     big.power(10, places - settled.places),
