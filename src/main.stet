@@ -81,6 +81,17 @@ fn settle(contract_file: cli.File, lot_file: cli.File) -> Text {
 
 // Returns the summary, and the reasons for the lots that it lists as rejected.
 fn settle_sheet(contract_file: cli.File, sheet_file: cli.File) -> (Text, List<Text>) {
+  // The summary is of all the lots that were read.
+  claim if succeeds {
+    any load_sheet(_, _) returned loaded {
+      any batch.settle(_, entries) returned settled {
+        any summary.format(_, listings) returned text {
+          identical(entries, loaded) and identical(listings, settled) and text == result.0
+        }
+      }
+    }
+  }
+
   claim if succeeds and result.1.is_empty() { settlement.settle never failed }
 
   checked = load_contract(contract_file)
@@ -90,6 +101,20 @@ fn settle_sheet(contract_file: cli.File, sheet_file: cli.File) -> (Text, List<Te
 }
 
 fn settle_named(contract_file: cli.File, sheet_file: cli.File, name: Str) -> Text {
+  // The text is the name, and then the statement for the lot that has it, among all that were read.
+  claim if succeeds {
+    any load_sheet(_, _) returned loaded {
+      any batch.settle_named(_, entries, wanted) returned found {
+        any statement.format(_, measured, _) returned text {
+          identical(entries, loaded)
+            and wanted == name
+            and identical(measured, found.0)
+            and result == "Lot {name}\n\n{text}"
+        }
+      }
+    }
+  }
+
   checked = load_contract(contract_file)
   entries = load_sheet(sheet_file, checked)
   (measured, settled) = batch.settle_named(checked, entries, name) catch rejected {
@@ -111,12 +136,14 @@ fn run(command: Command) {
 
   // So is what `statement` prints, and `batch` prints its whole summary even if it rejects some
   // lots.
-  claim if succeeds and command is :statement(_, _, _) {
-    any settle_named(_, _, _) returned text { io.printed() == text.bytes }
+  claim if succeeds and command is :statement(_, _, name) {
+    any settle_named(_, _, wanted) returned text {
+      wanted == name.text() and io.printed() == text.bytes
+    }
   }
 
   claim if command is :batch(_, _) and (succeeds or fails :lots_rejected(_)) {
-    any summary.format(_, _) returned text { io.printed() == text.bytes }
+    any settle_sheet(_, _) returned summarized { io.printed() == summarized.0.bytes }
   }
 
   // A rejection prints nothing there, and is never hidden.
