@@ -18,8 +18,8 @@
 8. No lot is settled by a rate that's a plain number, or on a declared result above 100%.
 9. No statement shows a weight or a deduction that the lot also gave, apart from the delivered weight.
 10. A contract and a lot with no fault are always settled.
-11. Every lot of a sheet is listed once, with the figures that it would get alone, or as rejected with
-    none.
+11. Every lot of a sheet is listed once, with the figures that it would get alone, or as rejected
+    with none.
 12. A sheet's totals are the exact sums of its settled lots, and add up across as well as down.
 13. An empty or unreadable cell never counts as zero.
 14. No name in a sheet is paid twice, and nor is a row with no name, or one named `total`.

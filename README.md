@@ -7,8 +7,11 @@ available. If it isn't, the lot is rejected, and nothing is assumed in its place
     stet build -o tmp/allowance
     tmp/allowance check examples/pepper.contract
     tmp/allowance settle examples/pepper.contract examples/pepper.lot
+    tmp/allowance batch examples/pepper.contract examples/pepper.csv
+    tmp/allowance statement examples/pepper.contract examples/pepper.csv K-1
 
-`check` looks at a contract alone. `settle` prints a statement:
+`check` looks at a contract alone, and `batch` and `statement` take a sheet of lots. `settle`
+prints a statement:
 
 ```
                 deducted kg  weight kg
@@ -42,6 +45,47 @@ foreign_matter = 2.1%
 moisture = 13.5%
 volatile_oil = 2.4 ml/100g
 ```
+
+## A sheet of lots
+`batch CONTRACT SHEET` settles every lot of a comma-separated sheet, as a spreadsheet saves it in
+UTF-8. Spaces around a cell's text are ignored, and so are empty rows.
+
+```
+lot,supplier,delivered (kg),foreign_matter (%),moisture (%),volatile_oil (ml/100g)
+K-1,"Hill Estate, Block 2",12500,2.1,13.5,2.4
+K-2,Lake Farm,8000,0.8,,2.2
+K-3,Lake Farm,4000.5,1.5,12.4%,1.9
+```
+
+The headings may be in any order. `lot` holds the names, `delivered` and the declared results each
+have the contract's unit, and any other column is ignored. A number may repeat its heading's unit.
+An empty cell is something that the lot doesn't give.
+
+```
+lot,status,delivered (kg),cleaning (kg),cleaned (kg),drying (kg),dried (kg),low_oil (kg),total deducted (kg),payable (kg)
+K-1,settled,12500.00,137.50,12362.50,210.72,12151.78,0.00,348.22,12151.78
+K-2,rejected,,,,,,,,
+K-3,settled,4000.50,20.00,3980.50,18.09,3962.41,19.81,57.90,3942.60
+total,2 of 3 settled,16500.50,157.50,16343.00,228.81,16114.19,19.81,406.12,16094.38
+```
+
+The last row sums the settled lots, without rounding. Names are printed as given, even one that a
+spreadsheet would run as a formula. The exit code is 4 if any lot is rejected, and standard error
+gives each one's line, name and reasons.
+
+- **A lot is rejected** if `settle` would reject it, if its weight or a declared result is
+  unreadable, or if its name is empty, is `total` in any letter case, or is another row's too.
+- **The whole sheet is rejected,** with exit code 1 and no figures, if:
+  - the contract is rejected;
+  - it has no lots, its quoting is broken, or a row has more or fewer cells than the headings;
+  - it has no column for `lot`, `delivered` or a result that a clause names;
+  - `lot`, `delivered` or a declared result has two columns;
+  - the heading of `delivered` or a declared result lacks the contract's unit;
+  - a heading names `payable`, or one of the contract's weights or deductions.
+
+`statement CONTRACT SHEET NAME` prints the line `Lot NAME`, an empty line, and then what `settle`
+would print for that lot. It exits with 1 if `batch` would reject that lot or the whole sheet, or if
+no lot has the name. Put `--` before a name that's `-h` or `--help`.
 
 ## A contract
 ```
@@ -86,7 +130,8 @@ NOTES.md has the finer rules.
 
 ## What's proved, and what's tested
 The proofs begin with a contract and a lot that have been read, and end with the cells of the
-statement's table. They rely on the claims of Stet's own libraries.
+statement's table. For a sheet, they begin with its rows of cells and the columns that were found,
+and end with the cells of the output. They rely on the claims of Stet's own libraries.
 
 **Proved of `check`** (src/soundness.stet has the rules)
 - In a contract that passes, no name has two meanings. Every basis is the delivered weight or a
@@ -124,15 +169,34 @@ statement's table. They rely on the claims of Stet's own libraries.
 - When `settle` succeeds, its standard output is just the statement for the contract and lot that it
   read. A rejection prints nothing there.
 
+**Proved of a sheet**
+- Each row after the headings is listed once, in order and under its own name.
+- A lot that's read has just the numbers that its cells spell, in their columns' units. An empty cell
+  gives nothing, and a lot with an unreadable weight or declared result is never settled.
+- A lot that's read is settled if, and only if, it could be settled alone and its name is its own,
+  isn't empty and isn't `total`. It then has the figures that it would get alone. No name is paid
+  twice. The lot for a `statement` is settled by the same rules.
+- A settled lot's row shows its figures, with a column for each deduction and named weight in the
+  contract's order. A rejected lot's row shows none.
+- Each total is the exact sum of its column over the settled lots, to the most places that they or
+  the step have. The deductions' totals add up to the total deducted, and that's the delivered total
+  less the payable one.
+- `batch` prints just that summary on standard output, and `statement` just the name and that lot's
+  statement. A rejection with exit code 1 prints nothing there.
+
 **Only tested**
 - Reading the files. That includes rejecting a deduction that states no basis, and the precedence of
   a formula's operators. Two parts are proved: a string of digits is read as the number that it
   spells, and every operator in a formula has its operands.
-- Laying the cells out in columns, the heading, the note on rounding, and the explanation beside
-  each figure, including the rate that it shows.
+- Splitting a sheet into cells, finding its columns, every reason for rejecting it whole, and that
+  no good cell is taken for an unreadable one.
+- The headings that `batch` prints, its count of settled lots and its quoting.
+- Laying the statement's cells out in columns, the heading, the note on rounding, and the
+  explanation beside each figure, including the rate that it shows.
 - What a rejection says, including which bases depend on a missing result, and the exit codes.
 - That reading, checking and printing never crash.
 
 The tests are examples, damaged files, a plain model and Python's fractions on 3,000 clauses. The
 model is compared on thousands of drawn contracts and lots that use all of the language. It checks
-every word of a statement, and the line and reason of a rejection's first problem.
+every word of a statement, and the line and reason of a rejection's first problem. It's also
+compared on drawn sheets, and Python's decimals check every cell for a sheet of 100,000 lots.
