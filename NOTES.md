@@ -1,10 +1,10 @@
 # Notes
 
 ## Open questions about the spec
-- Names are printed as given, so a spreadsheet that opens the output of `batch` may run a name such
-  as `=1+1` as a formula, or show `007` as 7. Should such names be marked or rejected?
-- Headings are case-sensitive, like a lot's names. So a column `Ash (%)` is ignored, and if no clause
-  names `ash`, nothing says so. The same goes for `Payable (kg)`. Should a near miss be rejected?
+- What should a lot be paid if a result that's given with `<` leaves a clause open? `<2%` may or may
+  not be above 1%, and `<0.5` gives `(2.0 - oil) * 5%` no one value. Taking zero, the limit or half of
+  it would be a guess that could break rules 4 and 5, so the lot is rejected. Should a contract be
+  able to say what such a result counts as?
 
 ## Rules that must always hold
 1. The printed deductions add up to exactly the delivered weight less the payable weight.
@@ -24,6 +24,10 @@
 13. An empty or unreadable cell never counts as zero.
 14. No name in a sheet is paid twice, and nor is a row with no name, or one named `total`.
 15. `statement` gives a lot figures only if `batch` would, and gives it the same ones.
+16. A result that's given with `<` is never shown without it.
+17. It gets the same figures from a lot's file as from a sheet.
+18. It never counts as zero, as its limit or as any other one value. A lot is only settled if every
+    value from zero up to the limit would give the same figures.
 
 ## Other rules
 - One rejected deduction rejects the whole lot.
@@ -33,8 +37,17 @@
   even if rounding alone caused it.
 - A contract doesn't mark its end, so one that's cut short at the end of a line is settled without
   the clauses that it lost.
-- A number is digits with an optional point between them. A sign, an exponent, a comma or a value
-  such as `<0.1` is refused, and so is `min(1,5)`: put a space after its comma.
+- A number is digits with an optional point between them. A sign, an exponent or a comma is
+  refused, and so is `min(1,5)`: put a space after its comma.
+- Only a lab result may have `<` before its number, which then can't be zero. It may be zero itself,
+  but not the limit. So `<1%` is below 1% and at least 0%, and may or may not be above 0%.
+- A clause deducts nothing if one of its conditions fails for every value below the limit, and the
+  statement shows the first that does. Failing that, the lot is rejected if a condition holds for
+  only some of those values, even if the rate would be 0%.
+- If a clause applies, and its rate names a result that's given with `<`, the rate has to be the same
+  from zero to the limit, as it is once it reaches a cap. Otherwise the lot is rejected, even if
+  rounding would hide the difference. Each mention of the result is ranged by itself, so `oil - oil`
+  isn't seen to be zero, and no divisor's range may include zero.
 - A name is ASCII letters, digits and `_`, begins with a letter, and is case-sensitive. It has one
   meaning. `delivered`, `payable`, `round`, `result`, `deduct`, `weight`, `of`, `when`, `and`, `min`
   and `max` can't be defined.
