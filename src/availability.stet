@@ -15,8 +15,8 @@ pub spec fn is_available(lot: Lot, contract: Contract) -> Bool {
 spec fn provides_for(lot: Lot, definition: Definition) -> Bool {
   match definition.meaning {
     :lab_result(unit) => if lot.results.get(definition.name) is some(measured) {
-      measured.unit == unit
-        and (unit != percent or measured.number.digits.value() <= measured.divisor())
+      given = measured.quantity
+      given.unit == unit and (unit != percent or given.number.digits.value() <= given.divisor())
     } else {
       true
     }
@@ -85,11 +85,11 @@ fn given_by_lot(name: Str) -> Text {
 
 fn check_result(name: Str, unit: Str, lot: Lot) -> List<Text> {
   measured = lot.results.get(name) else return []
-  if measured.unit != unit {
+  if measured.quantity.unit != unit {
     return ["'{name}' is in {unit}, but the lot gives {measured.text()}"]
   }
 
-  if unit == percent and measured.value().is_above_one() {
+  if unit == percent and measured.quantity.value().is_above_one() {
     return ["'{name}' can't be above 100%, but the lot gives {measured.text()}"]
   }
 

@@ -132,3 +132,10 @@ test "every kind of problem with a lot is reported together" {
       "c:10: deduction 'weak' needs the lab result 'oil', which the lot doesn't give",
     ]
 }
+
+test "a limit is held to the contract's unit and to 100%, and is shown with its sign" {
+  expect problems_with(["delivered = 9 kg", "stones = <100%", "wet = <100.1%", "oil = < 2%"]) == [
+    "c:3: 'wet' can't be above 100%, but the lot gives <100.1%",
+    "c:4: 'oil' is in ml, but the lot gives <2%",
+  ]
+}

@@ -1,6 +1,7 @@
 // The formula for a deduction's rate, such as `(moisture - 12%) / (100% - 12%)`.
 import scan { Scanner }
 import ./fraction { Fraction, Ratio }
+import ./measurement { Measurement }
 import ./numeral { Numeral }
 import ./problem { Mistake }
 import ./quantity { Quantity, percent }
@@ -43,18 +44,19 @@ pub type Undefined = missing_result(Text) | division_by_zero
 
 const max_nesting = 200
 
-// The formula's exact value. It has none if it lacks a result or divides by zero.
-pub spec fn Formula.value(self, results: Map<Text, Quantity>) -> Ratio? {
+// The formula's exact value. It has none if it lacks a result or divides by zero. A result that's
+// given with `<` is taken at its limit, so this only means something if the formula `is_fixed`.
+pub spec fn Formula.value(self, results: Map<Text, Measurement>) -> Ratio? {
   (try operands_after(@terms, results)).last()
 }
 
 // The values that are waiting for an operator, once these terms have been worked out.
-spec fn operands_after(terms: [Term], results: Map<Text, Quantity>) -> List<Ratio>? {
+spec fn operands_after(terms: [Term], results: Map<Text, Measurement>) -> List<Ratio>? {
   last = terms.last() else return some([])
   before = try operands_after(terms[..terms.size - 1], results)
   match last {
     :number(number) => before + [value_of(number)]
-    :lab_result(name) => before + [value_of(try results.get(name))]
+    :lab_result(name) => before + [value_of((try results.get(name)).quantity)]
     :apply(operator) => {
       if before.size < 2 { return none }
       left = before.size - 2
@@ -64,7 +66,7 @@ spec fn operands_after(terms: [Term], results: Map<Text, Quantity>) -> List<Rati
 }
 
 // A formula has no value if its first terms have none.
-proof fn undefined_from(terms: [Term], count: Int, results: Map<Text, Quantity>) {
+proof fn undefined_from(terms: [Term], count: Int, results: Map<Text, Measurement>) {
   require 0 <= count <= terms.size
   claim if operands_after(terms[..count], results) is none {
     operands_after(terms, results) is none
@@ -283,7 +285,17 @@ table combined_scale(operator: Operator, left: Scale, right: Scale) -> Scale? {
   _                    | _           | _           => left
 }
 
-pub fn Formula.evaluate(self, results: Map<Text, Quantity>) -> Fraction {
+// Whether the formula has the same value, whatever the results that are given with `<` really are.
+pub fn Formula.is_fixed(self, results: Map<Text, Measurement>) -> Bool {
+  not @terms.any(term => term is :lab_result(name) and is_limit_in(results, name))
+}
+
+pub fn is_limit_in(results: Map<Text, Measurement>, name: Str) -> Bool {
+  results.get(name) is some(measured) and measured.is_limit
+}
+
+// Check `is_fixed` first, since a result that's given with `<` is taken at its limit.
+pub fn Formula.evaluate(self, results: Map<Text, Measurement>) -> Fraction {
   claim if succeeds { @value(results) == result.value() } else { @value(results) is none }
 
   claim if fails Undefined.missing_result(name) {
@@ -312,7 +324,7 @@ pub fn Formula.evaluate(self, results: Map<Text, Quantity>) -> Fraction {
       :number(number) => stack.push(number.value())
       :lab_result(name) => {
         measured = results.get(name) else fail Undefined.missing_result(name)
-        stack.push(measured.value())
+        stack.push(measured.quantity.value())
       }
       :apply(operator) => {
         right = pop_operand(edit stack)

@@ -41,3 +41,17 @@ test "every bad line is reported" {
     "lot:8: expected 'delivered' or the name of a lab result, but found '5%'",
   ]
 }
+
+test "any result may be below a limit, and keeps its sign" {
+  gap = each("", " ", " \t ")
+  lot = parse("delivered = 1 kg\nstones = <{gap}0.10 %\nb1=<{gap}2ppb # ELISA\nash = 2%")
+  expect lot.results.map((_, measured) => measured.text()).sorted() == ["2%", "<0.10%", "<2 ppb"]
+}
+
+test "only a number above zero may follow a result's <, and a bad one is shown with it" {
+  value = each("<0", "<0.00", "<", "<=0.1", "<<1", "<-1", "<.5", "<1,5", ">5", "ND", "trace")
+  expect problems_in("delivered = 1 kg\nstones = {value}{each("", " %")}")
+    == ["lot:2: expected a number such as 12 or 0.5, but found '{value}'"]
+}
+
+expect problems_in("delivered = 1 kg\nstones {each("<", "<=")} 0.1%").size == 1

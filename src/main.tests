@@ -447,3 +447,94 @@ test "any name can be given for a statement, which is then what settle prints" w
       == CommandResult { stdout: "Lot {name}\n\n{alone}" }
   })
 }
+
+test "a result below the lab's limit is settled, and shown with its sign" with scenarios {
+  expected = """
+                    deducted kg  weight kg
+    delivered                      8000.00
+    cleaning               0.00             none of delivered, as foreign_matter <0.1% is not above 1%
+    cleaned                        8000.00  delivered - cleaning
+    drying               100.00             1.25% of cleaned, as moisture 13.1% is above 12%
+    total deducted       100.00
+    payable                        7900.00
+
+    Each deduction is rounded to a multiple of 0.01 kg, to the nearest, with halves going up.
+
+    """
+  with_tool(() => {
+    write_file("contract", sheet_contract)
+    write_file(
+      "lot",
+      "delivered = 8000 kg\nforeign_matter = <0.1%\nmoisture = 13.1%\nlead = <0.01 ppm\n",
+    )
+    expect run_command("settle contract lot") == CommandResult { stdout: expected }
+  })
+}
+
+test "a limit in any unit can rule a clause out, or make it apply" with scenarios {
+  expected = """
+                    deducted kg  weight kg
+    delivered                       2510.0
+    toxin                   0.0             none of delivered, as aflatoxin <2 ppb is not above 5 ppb
+    low_oil                75.5             3% of delivered, as volatile_oil <0.5 ml/100g is below 2.0 ml/100g
+    total deducted         75.5
+    payable                         2434.5
+
+    Each deduction is rounded to a multiple of 0.5 kg, to the nearest, with halves going up.
+
+    """
+  with_tool(() => {
+    write_file(
+      "contract",
+      """
+        round to 0.5 kg half_up
+        result aflatoxin in ppb
+        result volatile_oil in ml/100g
+        deduct toxin = 2% of delivered when aflatoxin > 5 ppb and aflatoxin <= 10 ppb
+        deduct low_oil = 3% of delivered when volatile_oil < 2.0 ml/100g
+        """,
+    )
+    write_file("lot", "delivered = 2510 kg\naflatoxin = < 2 ppb\nvolatile_oil = <0.5 ml/100g\n")
+    expect run_command("settle contract lot") == CommandResult { stdout: expected }
+  })
+}
+
+test "a clause that's ruled out shows the condition that fails, and not one that's open"
+    with scenarios {
+  with_tool(() => {
+    clause = "deduct a = 1% of delivered when foreign_matter > 1% and moisture > 12%"
+    write_file(
+      "contract",
+      "round to 1 kg up\nresult foreign_matter in %\nresult moisture in %\n{clause}",
+    )
+    write_file("lot", "delivered = 100 kg\nforeign_matter = <2%\nmoisture = 11%")
+    expect run_command("settle contract lot").stdout
+      .contains(" none of delivered, as moisture 11% is not above 12%\n")
+  })
+}
+
+test "a lot gets no figures from a limit that's misplaced, impossible or too high" with scenarios {
+  (given, message) = each(
+    (
+      "<8000 kg\nforeign_matter = 0.5%",
+      "lot:1: expected a number such as 12 or 0.5, but found '<8000'",
+    ),
+    (
+      "8000 kg\nforeign_matter = <0.1 g/100g",
+      "contract:2: 'foreign_matter' is in %, but the lot gives <0.1 g/100g",
+    ),
+    (
+      "8000 kg\nforeign_matter = 0.5%\nash = <135%",
+      "contract:7: 'ash' can't be above 100%, but the lot gives <135%",
+    ),
+    (
+      "8000 kg\nforeign_matter = <2%",
+      "contract:4: for this lot, deduction 'cleaning' depends on whether foreign_matter <2% is above 1%",
+    ),
+  )
+  with_tool(() => {
+    write_file("contract", "{sheet_contract}\nresult ash in %")
+    write_file("lot", "delivered = {given}\nmoisture = 11%")
+    expect run_command("settle contract lot") == rejected([message])
+  })
+}

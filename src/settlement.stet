@@ -7,7 +7,8 @@ part proofs/settlement
 import big { Integer }
 import ./availability
 import ./checks { CheckedContract }
-import ./contract { Condition, Deduction, Definition, Meaning, Remainder }
+import ./contract { Comparison, Condition, Deduction, Definition, Meaning, Remainder }
+import ./formula { Formula, is_limit_in }
 import ./fraction { Fraction, is_rounded }
 import ./lot { Lot, delivered_name }
 import ./numeral { Numeral }
@@ -28,13 +29,14 @@ pub type Figure = lab_result | weight(Integer) | deduction(Charge)
 // `rate` is none if the clause doesn't apply to this lot.
 pub data Charge { basis: Integer, rate: Fraction?, amount: Integer }
 
-table Refusal         | reason: Str {
-  division_by_zero    | "divides by zero"
-  negative_rate       | "has a negative rate"
-  rate_above_whole    | "has a rate above 100%"
-  rounded_above_basis | "is more than its basis once it's rounded"
-  exceeds_delivered   | "takes the deductions past the delivered weight"
-}
+type Refusal =
+  | undecided(Condition)
+  | rate_not_fixed(Formula)
+  | division_by_zero
+  | negative_rate
+  | rate_above_whole
+  | rounded_above_basis
+  | exceeds_delivered
 
 pub spec fn deducted(figure: Figure) -> Int {
   if figure is :deduction(charge) { charge.amount.value() } else { 0 }
@@ -79,26 +81,42 @@ spec fn deducted_by(name: Str, checked: CheckedContract, above: [Figure]) -> Int
   if figure_named(name, checked, above) is some(figure) { deducted(figure) } else { 0 }
 }
 
-spec fn is_met(condition: Condition, lot: Lot) -> Bool {
-  measured = lot.results.get(condition.result_name) else return false
+// It's none if a result that's given with `<` may or may not meet the condition.
+spec fn is_met(condition: Condition, lot: Lot) -> Bool? {
+  measured = try lot.results.get(condition.result_name)
   threshold = condition.threshold
-  excess = measured.number.digits.value() * threshold.divisor()
-    - threshold.number.digits.value() * measured.divisor()
+  excess = measured.quantity.number.digits.value() * threshold.divisor()
+    - threshold.number.digits.value() * measured.quantity.divisor()
+  if not measured.is_limit {
+    return match condition.comparison {
+      :above => excess > 0
+      :at_least => excess >= 0
+      :below => excess < 0
+      :at_most => excess <= 0
+    }
+  }
+
+  // The result is below any threshold that its limit doesn't pass, and is never below zero.
   match condition.comparison {
-    :above => excess > 0
-    :at_least => excess >= 0
-    :below => excess < 0
-    :at_most => excess <= 0
+    :above | :at_least if excess <= 0 => false
+    :below | :at_most if excess <= 0 => true
+    :at_least if threshold.number.digits.value() == 0 => true
+    :below if threshold.number.digits.value() == 0 => false
+    else => none
   }
 }
 
 spec fn applies(deduction: Deduction, lot: Lot) -> Bool {
-  every condition in deduction.conditions { is_met(condition, lot) }
+  every condition in deduction.conditions { is_met(condition, lot) == true }
+}
+
+spec fn is_ruled_out(deduction: Deduction, lot: Lot) -> Bool {
+  any condition in deduction.conditions { is_met(condition, lot) == false }
 }
 
 spec fn is_within_thresholds(lot: Lot, checked: CheckedContract) -> Bool {
   every definition in checked.contract.definitions {
-    if definition.meaning is :deduction(deduction) { not applies(deduction, lot) }
+    if definition.meaning is :deduction(deduction) { is_ruled_out(deduction, lot) }
   }
 }
 
@@ -111,8 +129,9 @@ spec fn is_charge_for(
 ) -> Bool {
   amount = charge.amount.value()
   basis = charge.basis.value()
-  rate = charge.rate else return not applies(deduction, lot) and amount == 0
+  rate = charge.rate else return is_ruled_out(deduction, lot) and amount == 0
   applies(deduction, lot)
+    and deduction.rate.is_fixed(lot.results)
     and deduction.rate.value(lot.results) == rate.value()
     and 0 <= rate.numerator.value() <= rate.denominator.value()
     and 0 <= amount <= basis
@@ -125,7 +144,8 @@ spec fn is_charge_for(
     )
 }
 
-// The clause applies, but its rate isn't from 0 to 100%, or is rounded to more than its basis.
+// The clause may apply, but that or its rate is left open by a result that's given with `<`. Or its
+// rate isn't from 0 to 100%, or is rounded to more than its basis.
 spec fn is_refused(
   deduction: Deduction,
   basis: Integer,
@@ -133,7 +153,8 @@ spec fn is_refused(
   step: Integer,
   round: Round,
 ) -> Bool {
-  if not applies(deduction, lot) { return false }
+  if is_ruled_out(deduction, lot) { return false }
+  if not applies(deduction, lot) or not deduction.rate.is_fixed(lot.results) { return true }
   rate = deduction.rate.value(lot.results) else return true
   not 0 <= rate.top <= rate.bottom or any amount: Integer {
     amount.value() > basis.value()
@@ -238,7 +259,7 @@ pub fn settle(checked: CheckedContract, lot: Lot) -> Settlement {
         basis = weight_named(deduction.basis, checked, delivered, figures)
         charge = charge_for(deduction, basis, lot, step, rounding.mode.round) catch refusal {
           proof refusal_is_final(deduction, basis, figures, checked, lot, delivered, step)
-          fail refusal.rejection(definition)
+          fail refusal.rejection(definition, lot)
         }
 
         payable = payable.sub(charge.amount)
@@ -246,7 +267,7 @@ pub fn settle(checked: CheckedContract, lot: Lot) -> Settlement {
         if payable.negative {
           proof fraction.negative_is_below_zero(payable)
           proof excess_is_final(figures, checked, lot, delivered, step)
-          fail Refusal.exceeds_delivered.rejection(definition)
+          fail Refusal.exceeds_delivered.rejection(definition, lot)
         }
       }
     }
@@ -277,7 +298,7 @@ pub proof fn units_agree(settled: Settlement, checked: CheckedContract, lot: Lot
   claim every definition in checked.contract.definitions {
     if definition.meaning is :deduction(deduction) {
       every condition in deduction.conditions {
-        lot.results.get(condition.result_name)?.unit == condition.threshold.unit
+        lot.results.get(condition.result_name)?.quantity.unit == condition.threshold.unit
       }
     }
   }
@@ -287,8 +308,9 @@ pub proof fn units_agree(settled: Settlement, checked: CheckedContract, lot: Lot
 pub proof fn percentages_are_possible(settled: Settlement, checked: CheckedContract, lot: Lot) {
   require is_settlement_of(settled, checked, lot)
   claim every name, measured in lot.results {
-    if measured.unit == "%" and checked.index.has(name) {
-      measured.number.digits.value() <= 100 * big.power(10, measured.number.places)
+    given = measured.quantity
+    if given.unit == "%" and checked.index.has(name) {
+      given.number.digits.value() <= 100 * big.power(10, given.number.places)
     }
   }
 }
@@ -356,9 +378,17 @@ fn charge_for(
   claim if fails { is_refused(deduction, basis, lot, step, round) }
 
   // The rate is only evaluated if the clause applies, so a condition can guard a division.
-  if not deduction.conditions.all(condition => holds(condition, lot)) {
+  if deduction.conditions.any(condition => holds(condition, lot) == false) {
     return Charge { basis, rate: none, amount: Integer.from_int(0) }
   }
+
+  for condition in deduction.conditions {
+    if is_limit_in(lot.results, condition.result_name) and holds(condition, lot) is none {
+      fail Refusal.undecided(condition)
+    }
+  }
+
+  if not deduction.rate.is_fixed(lot.results) { fail Refusal.rate_not_fixed(deduction.rate) }
 
   rate = deduction.rate.evaluate(lot.results) catch reason {
     match reason {
@@ -376,10 +406,23 @@ fn charge_for(
   Charge { basis, rate, amount }
 }
 
-// The lot has to give the result that the condition names.
-pub fn holds(condition: Condition, lot: Lot) -> Bool {
-  order = lot.results[condition.result_name].value().compare(condition.threshold.value())
-  match condition.comparison {
+// The lot has to give the result that the condition names. Returns none if that's given with `<`,
+// and only some of the values below its limit meet the condition.
+pub fn holds(condition: Condition, lot: Lot) -> Bool? {
+  Condition { result_name, comparison, threshold } = condition
+  measured = lot.results[result_name]
+  order = measured.quantity.value().compare(threshold.value())
+  if not measured.is_limit { return accepts(comparison, order) }
+
+  // All the other values lie between these two.
+  at_zero = accepts(comparison, if threshold.number.digits.is_zero() { 0 } else { -1 })
+  just_below_limit = accepts(comparison, if order > 0 { 1 } else { -1 })
+  if at_zero == just_below_limit { at_zero } else { none }
+}
+
+// `order` is how a value compares with the threshold.
+fn accepts(comparison: Comparison, order: Int) -> Bool {
+  match comparison {
     :above => order > 0
     :at_least => order >= 0
     :below => order < 0
@@ -387,7 +430,35 @@ pub fn holds(condition: Condition, lot: Lot) -> Bool {
   }
 }
 
-fn Refusal.rejection(self, definition: Definition) -> Rejected {
-  message = "for this lot, deduction '{definition.name}' {@reason}"
+// Puts the lot's result and the condition in a sentence, as in "moisture 13% is above 12%".
+pub fn describe(condition: Condition, lot: Lot, verb: Str) -> Text {
+  name = condition.result_name
+  measured = lot.results[name].text()
+  "{name} {measured} {verb} {condition.comparison.words} {condition.threshold.text()}"
+}
+
+fn Refusal.reason(self, lot: Lot) -> Text {
+  match self {
+    :undecided(condition) => "depends on whether {describe(condition, lot, "is")}"
+    :rate_not_fixed(rate) => {
+      var limits = List<Text>()
+      for name in rate.result_names() {
+        if lot.results.get(name) is some(measured) and measured.is_limit {
+          limits.push_unique("{name} {measured.text()}")
+        }
+      }
+
+      "has a rate that can't be worked out from {limits.join(" and ")}"
+    }
+    :division_by_zero => "divides by zero"
+    :negative_rate => "has a negative rate"
+    :rate_above_whole => "has a rate above 100%"
+    :rounded_above_basis => "is more than its basis once it's rounded"
+    :exceeds_delivered => "takes the deductions past the delivered weight"
+  }
+}
+
+fn Refusal.rejection(self, definition: Definition, lot: Lot) -> Rejected {
+  message = "for this lot, deduction '{definition.name}' {@reason(lot)}"
   Rejected { problems: [Problem { line: definition.line, message }] }
 }

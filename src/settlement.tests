@@ -96,3 +96,37 @@ test "a deduction that makes no sense is rejected, and never capped" {
   expect outcome([deduct("a", "60%"), deduct("b", "40.01%")])
     == "c:4: for this lot, deduction 'b' takes the deductions past the delivered weight"
 }
+
+test "a limit only decides a condition if all the values below it agree" {
+  (yes, no, open) = ("10.0 990.0", "0.0 1000.0", "open")
+  for (symbol, words, at_zero, under, on, over) in [
+    (">", "above", open, open, no, no),
+    (">=", "at least", yes, open, no, no),
+    ("<", "below", no, open, yes, yes),
+    ("<=", "at most", open, open, yes, yes),
+  ] {
+    for (threshold, expected) in [
+      ("0.0%", at_zero),
+      ("1.99999999999999999999%", under),
+      ("2.00%", on),
+      ("2.00000000000000000001%", over),
+    ] {
+      refusal = "c:3: for this lot, deduction 'a' depends on whether wet <2% is {words} {threshold}"
+      expect outcome(["deduct a = 1% of delivered when wet {symbol} {threshold}"], wet: "<2")
+        == if expected == open { refusal } else { expected }
+    }
+  }
+}
+
+test "a condition that's left open doesn't matter if another one fails" {
+  band = "deduct a = 1% of delivered when wet > 1% and wet"
+  expect outcome(["{band} > 5%"], wet: "<2") == "0.0 1000.0"
+  expect outcome(["{band} <= 5%"], wet: "<2")
+    == "c:3: for this lot, deduction 'a' depends on whether wet <2% is above 1%"
+}
+
+test "neither zero nor the limit stands in for a result in a rate" {
+  rate = each("wet", "3% - wet", "wet * wet", "1% / wet")
+  expect outcome(["deduct a = {rate} of delivered when wet < 3%"], wet: "<2")
+    == "c:3: for this lot, deduction 'a' has a rate that can't be worked out from wet <2%"
+}

@@ -2,6 +2,7 @@
 import ./checks { CheckedContract }
 import ./headings { Column, Layout }
 import ./lot { Lot, delivered_name }
+import ./measurement { Measurement }
 import ./numeral { Numeral, units_in }
 import ./problem { Problem, Rejected }
 import ./quantity { Quantity }
@@ -28,7 +29,12 @@ spec fn is_lot_in(lot: Lot, cells: [Text], columns: Map<Text, Column>) -> Bool {
   columns.has(delivered_name)
     and (every name, _ in lot.results { name != delivered_name and columns.has(name) })
     and every name, column in columns {
-      given = if name == delivered_name { some(lot.delivered) } else { lot.results.get(name) }
+      given = if name == delivered_name {
+        some(lot.delivered)
+      } else {
+        lot.results.get(name)?.quantity
+      }
+
       cells.get(column.at) is some(cell) and is_read_from(given, cell, column.unit)
     }
 }
@@ -68,12 +74,13 @@ pub fn parse(text: Str, checked: CheckedContract) -> List<Entry> {
 fn read_lot(cells: [Text], columns: Map<Text, Column>) -> Reading {
   claim if result is :lot(lot) { is_lot_in(lot, cells, columns) }
 
-  var values = Map<Text, Quantity>(), reasons = List<Text>()
+  var values = Map<Text, Measurement>(), reasons = List<Text>()
   for name, column in columns {
     invariant every other, _ in values { columns.has(other) and not _rest.has(other) }
     invariant every other, done in columns {
       if reasons.is_empty() and not _rest.has(other) {
-        cells.get(done.at) is some(text) and is_read_from(values.get(other), text, done.unit)
+        cells.get(done.at) is some(text)
+          and is_read_from(values.get(other)?.quantity, text, done.unit)
       }
     }
 
@@ -81,7 +88,10 @@ fn read_lot(cells: [Text], columns: Map<Text, Column>) -> Reading {
     if cell.is_empty() {
       if name == delivered_name { reasons.push("the delivered weight isn't given") }
     } else if read_number(cell, column.unit) is some(number) {
-      values[name] = Quantity { number, unit: column.unit }
+      values[name] = Measurement {
+        quantity: Quantity { number, unit: column.unit },
+        is_limit: false,
+      }
     } else {
       wanted = "a number such as 12 or 0.5, in {column.unit}"
       reasons.push("for '{name}', expected {wanted}, but found '{cell}'")
@@ -91,7 +101,7 @@ fn read_lot(cells: [Text], columns: Map<Text, Column>) -> Reading {
   if not reasons.is_empty() { return :unreadable(reasons) }
 
   delivered = values.swap_remove(delivered_name) else panic("the delivered weight has a column")
-  :lot(Lot { delivered, results: values })
+  :lot(Lot { delivered: delivered.quantity, results: values })
 }
 
 fn read_number(cell: Str, unit: Str) -> Numeral? {

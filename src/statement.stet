@@ -2,11 +2,11 @@
 import big { Integer }
 import unicode
 import ./checks { CheckedContract, payable_name }
-import ./contract { Condition, Deduction, Definition }
+import ./contract { Deduction, Definition }
 import ./fraction { Fraction }
 import ./lot { Lot, delivered_name }
 import ./numeral { format_units, power_of_ten, units_in }
-import ./settlement { Charge, Figure, Settlement, is_settlement_of }
+import ./settlement { Charge, Figure, Settlement, describe, is_settlement_of }
 
 // How many places of a percentage are shown. The deduction itself uses the exact rate.
 const rate_places = 4
@@ -151,15 +151,9 @@ fn explain(deduction: Deduction, charge: Charge, lot: Lot) -> Text {
     return "{format_rate(rate)} of {deduction.basis}, as {met.join(" and ")}"
   }
 
-  unmet = deduction.conditions.first_where(condition => not settlement.holds(condition, lot))
-    else panic("a clause applies if all its conditions hold")
+  unmet = deduction.conditions.first_where(condition => settlement.holds(condition, lot) == false)
+    else panic("a clause only has no rate if one of its conditions fails")
   "none of {deduction.basis}, as {describe(unmet, lot, "is not")}"
-}
-
-fn describe(condition: Condition, lot: Lot, verb: Str) -> Text {
-  name = condition.result_name
-  measured = lot.results[name].text()
-  "{name} {measured} {verb} {condition.comparison.words} {condition.threshold.text()}"
 }
 
 fn format_rate(rate: Fraction) -> Text {

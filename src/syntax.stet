@@ -1,6 +1,7 @@
 // The parts that contracts and lots are both made of: lines, names, numbers and units.
 import scan { Scanner }
 import unicode
+import ./measurement { Measurement, can_be_limit, limit_sign }
 import ./numeral { Numeral }
 import ./problem { Mistake, Problem, Rejected }
 import ./quantity { Quantity, percent }
@@ -8,6 +9,8 @@ import ./quantity { Quantity, percent }
 const name_bytes = ascii_set_where(c => c is 'a'..='z' | 'A'..='Z' | '0'..='9' | '_')
 
 const number_bytes = ascii_set("0123456789.")
+
+const a_number = "a number such as 12 or 0.5"
 
 const keywords: List<Text> = [
   "and", "deduct", "max", "min", "of", "result", "round", "weight", "when",
@@ -91,7 +94,7 @@ pub fn read_number(edit input: Scanner) -> Numeral {
     return number
   }
 
-  fail expected("a number such as 12 or 0.5", edit input)
+  fail expected(a_number, edit input)
 }
 
 // A unit is %, or a word such as kg or ml/100g.
@@ -109,4 +112,15 @@ pub fn read_unit(edit input: Scanner) -> Text {
 pub fn read_quantity(edit input: Scanner) -> Quantity {
   number = read_number(edit input)
   Quantity { number, unit: read_unit(edit input) }
+}
+
+pub fn read_measurement(edit input: Scanner) -> Measurement {
+  var ahead = input
+  is_limit = ahead.eat_token(limit_sign)
+
+  // A bad number is reported from its `<`, so that it's never shown without it.
+  number = read_number(edit ahead) catch _ { fail expected(a_number, edit input) }
+  if is_limit and not can_be_limit(number) { fail expected(a_number, edit input) }
+  input = ahead
+  Measurement { quantity: Quantity { number, unit: read_unit(edit input) }, is_limit }
 }

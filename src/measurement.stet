@@ -1,0 +1,17 @@
+// A lab result: what the lab measured, or the limit below which it can't measure.
+import ./numeral { Numeral }
+import ./quantity { Quantity }
+
+// If `is_limit`, the result is written as `<0.1%`. Its true value is unknown, and may be anything
+// from zero up to, but not including, `quantity`.
+pub data Measurement { quantity: Quantity, is_limit: Bool }
+  where not is_limit or can_be_limit(quantity.number)
+
+pub const limit_sign = "<"
+
+// No result is below zero.
+pub fn can_be_limit(number: Numeral) -> Bool { not number.digits.is_zero() }
+
+pub fn Measurement.text(self) -> Text {
+  if @is_limit { "{limit_sign}{@quantity.text()}" } else { @quantity.text() }
+}
