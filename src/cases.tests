@@ -276,7 +276,7 @@ fn unit_of(column: Str) -> Text {
 
 fn SheetRow.cell(self, column: Str, edit rng: Rng) -> Text {
   if column == "lot" { return @name }
-  if @garbled == column { return pick(edit rng, ["n/a", "<0.1", "1,5", "#REF!", "-"]) }
+  if @garbled == column { return pick(edit rng, ["n/a", "<0", "1,5", "#REF!", "-"]) }
   reading = if Analysis.from_name(column) is some(analysis) {
     @case.results.get(analysis) else return ""
   } else {

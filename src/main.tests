@@ -304,19 +304,18 @@ test "rejected lots are listed with no figures, and their reasons are given" wit
     K-1,settled,12500.00,137.50,12362.50,210.72,348.22,12151.78
     K-2,rejected,,,,,,
     K-3,rejected,,,,,,
-    K-4,rejected,,,,,,
+    K-4,settled,3000.00,0.00,3000.00,17.05,17.05,2982.95
     K-5,settled,6000.00,0.00,6000.00,0.00,0.00,6000.00
     K-6,rejected,,,,,,
     K-7,settled,2200.00,0.00,2200.00,50.00,50.00,2150.00
     K-6,rejected,,,,,,
     TOTAL,rejected,,,,,,
-    total,3 of 9 settled,20700.00,137.50,20562.50,260.72,398.22,20301.78
+    total,4 of 9 settled,23700.00,137.50,23562.50,277.77,415.27,23284.73
 
     """
   stderr = """
     a.csv:3: lot 'K-2': deduction 'drying' needs the lab result 'moisture', which the lot doesn't give (line 6 of the contract)
     a.csv:4: lot 'K-3': 'moisture' can't be above 100%, but the lot gives 135% (line 3 of the contract)
-    a.csv:5: lot 'K-4': for 'foreign_matter', expected a number such as 12 or 0.5, in %, but found '<0.1'
     a.csv:7: lot 'K-6': 2 rows have this name
     a.csv:9: lot 'K-6': 2 rows have this name
     a.csv:10: lot 'TOTAL': a row with this name is taken for a sum row
@@ -536,5 +535,84 @@ test "a lot gets no figures from a limit that's misplaced, impossible or too hig
     write_file("contract", "{sheet_contract}\nresult ash in %")
     write_file("lot", "delivered = {given}\nmoisture = 11%")
     expect run_command("settle contract lot") == rejected([message])
+  })
+}
+
+test "a sheet's results may be below a limit, which a statement shows" with scenarios {
+  text = """
+    {sheet_headings}
+    K-1,12500,2.1,13.5
+    K-2,8000,<0.1,13.1
+    K-3,4000,< 0.05%,12
+    K-4,6000,"<0.50 %",11
+
+    """
+  listed = """
+    lot,status,delivered (kg),cleaning (kg),cleaned (kg),drying (kg),total deducted (kg),payable (kg)
+    K-1,settled,12500.00,137.50,12362.50,210.72,348.22,12151.78
+    K-2,settled,8000.00,0.00,8000.00,100.00,100.00,7900.00
+    K-3,settled,4000.00,0.00,4000.00,0.00,0.00,4000.00
+    K-4,settled,6000.00,0.00,6000.00,0.00,0.00,6000.00
+    total,4 of 4 settled,30500.00,137.50,30362.50,310.72,448.22,30051.78
+
+    """
+  stated = """
+    Lot K-3
+
+                    deducted kg  weight kg
+    delivered                      4000.00
+    cleaning               0.00             none of delivered, as foreign_matter <0.05% is not above 1%
+    cleaned                        4000.00  delivered - cleaning
+    drying                 0.00             none of cleaned, as moisture 12% is not above 12%
+    total deducted         0.00
+    payable                        4000.00
+
+    Each deduction is rounded to a multiple of 0.01 kg, to the nearest, with halves going up.
+
+    """
+  with_sheet(text, () => {
+    expect run_command("batch contract a.csv") == CommandResult { stdout: listed }
+    expect run_command("statement contract a.csv K-3") == CommandResult { stdout: stated }
+  })
+}
+
+test "a cell that only looks like a limit is still unreadable" with scenarios {
+  text = """
+    {sheet_headings}
+    K-1,<5000,0.5,11
+    K-2,5000,<0.00,11
+    K-3,5000,<,11
+    K-4,5000,<=0.1,11
+    K-5,5000,>5,11
+    K-6,5000,ND,11
+    K-7,5000,<0.1,
+    K-8,5000,<0.1,11
+
+    """
+  stdout = """
+    lot,status,delivered (kg),cleaning (kg),cleaned (kg),drying (kg),total deducted (kg),payable (kg)
+    K-1,rejected,,,,,,
+    K-2,rejected,,,,,,
+    K-3,rejected,,,,,,
+    K-4,rejected,,,,,,
+    K-5,rejected,,,,,,
+    K-6,rejected,,,,,,
+    K-7,rejected,,,,,,
+    K-8,settled,5000.00,0.00,5000.00,0.00,0.00,5000.00
+    total,1 of 8 settled,5000.00,0.00,5000.00,0.00,0.00,5000.00
+
+    """
+  stderr = """
+    a.csv:2: lot 'K-1': for 'delivered', expected a number such as 12 or 0.5, in kg, but found '<5000'
+    a.csv:3: lot 'K-2': for 'foreign_matter', expected a number such as 12 or 0.5, in %, but found '<0.00'
+    a.csv:4: lot 'K-3': for 'foreign_matter', expected a number such as 12 or 0.5, in %, but found '<'
+    a.csv:5: lot 'K-4': for 'foreign_matter', expected a number such as 12 or 0.5, in %, but found '<=0.1'
+    a.csv:6: lot 'K-5': for 'foreign_matter', expected a number such as 12 or 0.5, in %, but found '>5'
+    a.csv:7: lot 'K-6': for 'foreign_matter', expected a number such as 12 or 0.5, in %, but found 'ND'
+    a.csv:8: lot 'K-7': deduction 'drying' needs the lab result 'moisture', which the lot doesn't give (line 6 of the contract)
+
+    """
+  with_sheet(text, () => {
+    expect run_command("batch contract a.csv") == CommandResult { exit_code: 4, stdout, stderr }
   })
 }

@@ -2,7 +2,7 @@
 import ./checks { CheckedContract }
 import ./headings { Column, Layout }
 import ./lot { Lot, delivered_name }
-import ./measurement { Measurement }
+import ./measurement { Measurement, can_be_limit, limit_sign }
 import ./numeral { Numeral, units_in }
 import ./problem { Problem, Rejected }
 import ./quantity { Quantity }
@@ -15,13 +15,20 @@ pub type Reading = lot(Lot) | unreadable(Reasons)
 
 pub type Reasons = List<Text> where not it.is_empty()
 
-// An empty cell gives nothing, and any other gives just the number that its digits spell.
-spec fn is_read_from(given: Quantity?, cell: Str, unit: Str) -> Bool {
-  quantity = given else return cell == ""
+// The text gives just the number that its digits spell.
+spec fn is_spelled_by(quantity: Quantity, text: Str, unit: Str) -> Bool {
   number = quantity.number
-  cell != ""
-    and quantity.unit == unit
-    and units_in(cell.trim_suffix(unit).trim_end(), number.places) == number.digits.value()
+  quantity.unit == unit
+    and units_in(text.trim_suffix(unit).trim_end(), number.places) == number.digits.value()
+}
+
+// An empty cell gives nothing, and any other gives a limit if, and only if, it begins with `<`.
+spec fn is_read_from(given: Measurement?, cell: Str, unit: Str) -> Bool {
+  measured = given else return cell == ""
+  cell != "" and match cell.strip_prefix("<") {
+    some(rest) => measured.is_limit and is_spelled_by(measured.quantity, rest.trim_start(), unit)
+    none => not measured.is_limit and is_spelled_by(measured.quantity, cell, unit)
+  }
 }
 
 // The lot has what its cells give, and nothing else.
@@ -29,13 +36,14 @@ spec fn is_lot_in(lot: Lot, cells: [Text], columns: Map<Text, Column>) -> Bool {
   columns.has(delivered_name)
     and (every name, _ in lot.results { name != delivered_name and columns.has(name) })
     and every name, column in columns {
-      given = if name == delivered_name {
-        some(lot.delivered)
-      } else {
-        lot.results.get(name)?.quantity
-      }
-
-      cells.get(column.at) is some(cell) and is_read_from(given, cell, column.unit)
+      cells.get(column.at) is some(cell)
+        and if name == delivered_name {
+          cell != ""
+            and not cell.starts_with("<")
+            and is_spelled_by(lot.delivered, cell, column.unit)
+        } else {
+          is_read_from(lot.results.get(name), cell, column.unit)
+        }
     }
 }
 
@@ -77,21 +85,19 @@ fn read_lot(cells: [Text], columns: Map<Text, Column>) -> Reading {
   var values = Map<Text, Measurement>(), reasons = List<Text>()
   for name, column in columns {
     invariant every other, _ in values { columns.has(other) and not _rest.has(other) }
+    invariant values.get(delivered_name)?.is_limit != true
     invariant every other, done in columns {
       if reasons.is_empty() and not _rest.has(other) {
-        cells.get(done.at) is some(text)
-          and is_read_from(values.get(other)?.quantity, text, done.unit)
+        cells.get(done.at) is some(text) and is_read_from(values.get(other), text, done.unit)
       }
     }
 
     cell = cells[column.at]
     if cell.is_empty() {
       if name == delivered_name { reasons.push("the delivered weight isn't given") }
-    } else if read_number(cell, column.unit) is some(number) {
-      values[name] = Measurement {
-        quantity: Quantity { number, unit: column.unit },
-        is_limit: false,
-      }
+    } else if read_cell(cell, column.unit) is some(measured)
+        and not (measured.is_limit and name == delivered_name) {
+      values[name] = measured
     } else {
       wanted = "a number such as 12 or 0.5, in {column.unit}"
       reasons.push("for '{name}', expected {wanted}, but found '{cell}'")
@@ -104,6 +110,10 @@ fn read_lot(cells: [Text], columns: Map<Text, Column>) -> Reading {
   :lot(Lot { delivered: delivered.quantity, results: values })
 }
 
-fn read_number(cell: Str, unit: Str) -> Numeral? {
-  Numeral.parse(cell.trim_suffix(unit).trim_end())
+fn read_cell(cell: Str, unit: Str) -> Measurement? {
+  is_limit = cell.starts_with(limit_sign)
+  text = if is_limit { cell.trim_prefix(limit_sign).trim_start() } else { cell }
+  number = try Numeral.parse(text.trim_suffix(unit).trim_end())
+  if is_limit and not can_be_limit(number) { return none }
+  Measurement { quantity: Quantity { number, unit }, is_limit }
 }

@@ -43,7 +43,16 @@ test "a cell that isn't a plain number in its heading's unit is never guessed at
     "1 500",
     "-1",
     "+1",
-    "<0.1",
+    "<0",
+    "<0.00",
+    "<",
+    "<%",
+    "<=0.1",
+    "<<1",
+    "1<",
+    ">5",
+    "ND",
+    "trace",
     "1.",
     ".5",
     "1e3",
@@ -67,6 +76,30 @@ test "a cell is read just as a lot's file would read it" {
   cell = each("", "0", "15") + each("", ".", ",", " ") + each("", "50", "e3") + each("", " ", ".")
   from_file: Lot? = lot.parse("delivered = {cell} kg") catch _ { none }
   reading = reading_of(cell + each("", "kg"), "", "")
+  if from_file is some(measured) {
+    expect reading == :lot(measured)
+  } else {
+    expect reading is :unreadable(_)
+  }
+}
+
+test "a result may be below a limit, but the delivered weight can't" {
+  expect reading_of("900", each("<0.1", "<0.1%", "<  0.1 %"), "<2")
+    == :lot(lot.parse("delivered = 900 kg\nwet = <0.1%\noil = <2 ml/100g"))
+  expect reading_of("<0.1", "<0.1", "2") == :unreadable([
+    "for 'delivered', expected a number such as 12 or 0.5, in kg, but found '<0.1'",
+  ])
+}
+
+test "a result's cell is read just as a lot's file would read it" {
+  cell = each("", "<", "<=", ">")
+    + each("", " ", "\t", "\u{a0}")
+    + each("0", "0.0", "0.10", "1,5", "5.", "x")
+  from_file: Lot? = lot.parse("delivered = 1 kg\nwet = {cell.trim_prefix("\u{a0}")}%") catch _ {
+    none
+  }
+
+  reading = reading_of("1", cell + each("", " %"), "")
   if from_file is some(measured) {
     expect reading == :lot(measured)
   } else {
