@@ -5,6 +5,7 @@ import ./measurement { Measurement }
 import ./numeral { Numeral }
 import ./problem { Mistake }
 import ./quantity { Quantity, percent }
+import ./span { Span }
 import ./syntax
 
 pub type Operator = add | subtract | multiply | divide | least | greatest
@@ -286,8 +287,28 @@ table combined_scale(operator: Operator, left: Scale, right: Scale) -> Scale? {
 }
 
 // Whether the formula has the same value, whatever the results that are given with `<` really are.
+// One that names such a result may still be fixed, as `min(2 - oil, 1)` is for `<0.5`.
 pub fn Formula.is_fixed(self, results: Map<Text, Measurement>) -> Bool {
   not @terms.any(term => term is :lab_result(name) and is_limit_in(results, name))
+    or (@span(results) is some(span) and span.is_one_number())
+}
+
+// Bounds the formula's value. Returns none if it lacks a result, or may divide by zero.
+fn Formula.span(self, results: Map<Text, Measurement>) -> Span? {
+  var stack = List<Span>()
+  for term in @terms {
+    match term {
+      :number(number) => stack.push(Span.only(number.value()))
+      :lab_result(name) => stack.push((try results.get(name)).span())
+      :apply(operator) => {
+        right = pop_operand(edit stack)
+        left = pop_operand(edit stack)
+        stack.push(try operator.apply_to_spans(left, right))
+      }
+    }
+  }
+
+  pop_operand(edit stack)
 }
 
 pub fn is_limit_in(results: Map<Text, Measurement>, name: Str) -> Bool {
@@ -350,7 +371,18 @@ fn Operator.apply(self, left: Fraction, right: Fraction) -> Fraction? {
     :subtract => left.minus(right)
     :multiply => left.times(right)
     :divide => left.divided_by(right)
-    :least => if left.compare(right) <= 0 { left } else { right }
-    :greatest => if left.compare(right) >= 0 { left } else { right }
+    :least => left.least(right)
+    :greatest => left.greatest(right)
+  }
+}
+
+fn Operator.apply_to_spans(self, left: Span, right: Span) -> Span? {
+  match self {
+    :add => left.plus(right)
+    :subtract => left.minus(right)
+    :multiply => left.times(right)
+    :divide => left.divided_by(right)
+    :least => left.least(right)
+    :greatest => left.greatest(right)
   }
 }

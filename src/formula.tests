@@ -50,3 +50,32 @@ test "a formula may be long, but its nesting is limited" {
     message: "parentheses are nested more than 200 deep",
   }
 }
+
+fn with_limits() -> Map<Text, Measurement> {
+  lot.parse("delivered = 1 kg\noil = <0.5 ml\nash = <2 g\nwet = 3 g").results
+}
+
+test "a formula is bounded by the least and the most that its results allow" {
+  for (text, low, high) in [
+    ("oil + ash + wet", "3", "5.5"),
+    ("oil - ash", "0 - 2", "0.5"),
+    ("(oil - 1) * (ash - 0.5)", "0 - 1.5", "0.5"),
+    ("(oil + 1) / (ash + 1)", "1 / 3", "1.5"),
+    ("(oil + 1) / (ash - 4)", "0 - 0.75", "0 - 0.25"),
+    ("min(oil + 1, ash)", "0", "1.5"),
+    ("max(oil + 1, ash)", "1", "2"),
+  ] {
+    span = formula(text).span(with_limits()) else panic("{text} has bounds")
+    expect (text, span.low.compare(value(low)), span.high.compare(value(high))) == (text, 0, 0)
+  }
+}
+
+test "a formula is fixed if the results below a limit make no difference to it" {
+  text = each("wet", "0 * oil", "min(2 - oil, 1.5)", "max(ash - 2, 0) / (1 - oil)", "max(ash, wet)")
+  expect formula(text).is_fixed(with_limits())
+}
+
+test "it isn't if they may change it, even between the ends, or make it divide by zero" {
+  text = each("oil", "min(2 - oil, 1.51)", "ash * (2 - ash)", "min(1 / oil, 1)", "0 / (ash - 1)")
+  expect not formula(text).is_fixed(with_limits())
+}

@@ -49,6 +49,17 @@ pub fn Fraction.divided_by(self, other: Fraction) -> Fraction? {
   Fraction.quotient(@numerator.mul(other.denominator), @denominator.mul(other.numerator))
 }
 
+// Returns none for zero.
+pub fn Fraction.inverse(self) -> Fraction? { Fraction.quotient(@denominator, @numerator) }
+
+pub fn Fraction.least(self, other: Fraction) -> Fraction {
+  if @compare(other) <= 0 { self } else { other }
+}
+
+pub fn Fraction.greatest(self, other: Fraction) -> Fraction {
+  if @compare(other) >= 0 { self } else { other }
+}
+
 // Returns -1, 0 or 1, as this number is less than, equal to or greater than `other`.
 pub fn Fraction.compare(self, other: Fraction) -> Int {
   @numerator.mul(other.denominator).compare(other.numerator.mul(@denominator))

@@ -616,3 +616,20 @@ test "a cell that only looks like a limit is still unreadable" with scenarios {
     expect run_command("batch contract a.csv") == CommandResult { exit_code: 4, stdout, stderr }
   })
 }
+
+test "a rate that reaches its cap is settled on a limit, and one that doesn't isn't"
+    with scenarios {
+  others = "delivered = 1000 kg\nforeign_matter = <0.1%\nmoisture = 11%"
+  with_tool(() => {
+    write_file("lot", "{others}\nvolatile_oil = <1.4 ml/100g")
+    expect run_command("settle contract lot").stdout.contains(
+      " 30.00             3% of dried, as volatile_oil <1.4 ml/100g is below 2.0 ml/100g\n"
+    )
+
+    write_file("lot", "{others}\nvolatile_oil = <1.5 ml/100g")
+    expect run_command("settle contract lot") == rejected([
+      "contract:14: for this lot, deduction 'low_oil' has a rate that can't be worked out from"
+        + " volatile_oil <1.5 ml/100g",
+    ])
+  })
+}
