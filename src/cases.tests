@@ -38,7 +38,7 @@ pub data Condition { analysis: Analysis, comparison: Comparison, threshold: Numb
 pub data Clause { name: Text, rate: Rate, basis: Text, conditions: List<Condition> }
 pub data Weight { name: Text, start: Text, less: List<Text> }
 pub type Line = clause(Clause) | weight(Weight)
-pub data Reading { number: Number, unit: Text }
+pub data Reading { number: Number, unit: Text, is_limit: Bool = false }
 
 pub data Case {
   step: Number,
@@ -74,6 +74,18 @@ pub fn draw(seed: u64) -> Case {
     results,
     others: draw_others(edit rng),
   }
+}
+
+// Puts `<` before some of the lot's results, whether or not they're declared.
+pub fn Case.with_limits(self, seed: u64) -> Case {
+  var rng = random.new(~seed), case = self
+  for analysis, reading in @results { case.results[analysis] = maybe_limit(reading, edit rng) }
+  for name, reading in @others { case.others[name] = maybe_limit(reading, edit rng) }
+  case
+}
+
+fn maybe_limit(reading: Reading, edit rng: Rng) -> Reading {
+  Reading { ..reading, is_limit: reading.number.digits > 0 and rng.chance(0.35) }
 }
 
 // A name such as n3 may or may not be one of the contract's lines.
@@ -180,6 +192,12 @@ pub fn Number.with_unit(self, unit: Str) -> Text {
   if unit == "%" { "{@text()}%" } else { "{@text()} {unit}" }
 }
 
+// `gap` comes after a limit's sign.
+pub fn Reading.text(self, gap: Str = "", is_bare: Bool = false) -> Text {
+  sign = if @is_limit { "<{gap}" } else { "" }
+  sign + if is_bare { @number.text() } else { @number.with_unit(@unit) }
+}
+
 // Writes only the parentheses that are needed, so that precedence is tested too.
 fn Rate.text(self, least_precedence: Int = 1) -> Text {
   match self {
@@ -222,13 +240,9 @@ pub fn Case.contract_text(self) -> Text {
 
 pub fn Case.lot_text(self) -> Text {
   var text = "delivered = {@delivered.number.with_unit(@delivered.unit)}\n"
-  for analysis, reading in @results {
-    text.add("{analysis.name} = {reading.number.with_unit(reading.unit)}\n")
-  }
+  for analysis, reading in @results { text.add("{analysis.name} = {reading.text()}\n") }
 
-  for name, reading in @others {
-    text.add("{name} = {reading.number.with_unit(reading.unit)}\n")
-  }
+  for name, reading in @others { text.add("{name} = {reading.text(" ")}\n") }
 
   text
 }
@@ -251,6 +265,12 @@ pub fn draw_sheet(seed: u64) -> Sheet {
   rng.shuffle(edit columns)
   rows = List.filled_by(1 + rng.below(6), _ => draw_row(edit rng, terms, columns))
   Sheet { terms, columns, rows }
+}
+
+pub fn Sheet.with_limits(self, seed: u64) -> Sheet {
+  var sheet = self
+  for at, row in @rows { sheet.rows[at].case = row.case.with_limits(seed +% u64(at)) }
+  sheet
 }
 
 fn draw_row(edit rng: Rng, terms: Case, columns: [Text]) -> SheetRow {
@@ -276,7 +296,10 @@ fn unit_of(column: Str) -> Text {
 
 fn SheetRow.cell(self, column: Str, edit rng: Rng) -> Text {
   if column == "lot" { return @name }
-  if @garbled == column { return pick(edit rng, ["n/a", "<0", "1,5", "#REF!", "-"]) }
+  if @garbled == column {
+    return pick(edit rng, ["n/a", "<0", "<=0.1", "1,5", "#REF!", "-"])
+  }
+
   reading = if Analysis.from_name(column) is some(analysis) {
     @case.results.get(analysis) else return ""
   } else {
@@ -284,7 +307,7 @@ fn SheetRow.cell(self, column: Str, edit rng: Rng) -> Text {
   }
 
   is_bare = reading.unit == unit_of(column) and rng.chance(0.7)
-  if is_bare { reading.number.text() } else { reading.number.with_unit(reading.unit) }
+  reading.text(pick(edit rng, ["", " "]), is_bare)
 }
 
 pub fn quoted_if_needed(cell: Str) -> Text {

@@ -1,9 +1,11 @@
 // Compares whole statements and rejections with a plain model, on drawn contracts and lots. The
 // model is written from README.md and NOTES.md, and uses nothing of the program's.
 import big { Integer }
+import random
 import ./batch
 import ./cases {
-  Analysis, Case, Clause, Condition, Mode, Number, Rate, Sheet, SheetRow, first_line,
+  Analysis, Case, Clause, Condition, Mode, Number, Operator, Rate, Reading, Sheet, SheetRow,
+  first_line,
 }
 import ./checks
 import ./contract
@@ -26,6 +28,8 @@ table Reason          | words: Str {
   wrong_unit          | "but the lot"
   given_by_lot        | "the lot can't give it"
   missing_result      | "needs the lab result"
+  open_condition      | "depends on whether"
+  open_rate           | "can't be worked out from"
   division_by_zero    | "divides by zero"
   negative_rate       | "negative rate"
   rate_above_whole    | "rate above 100%"
@@ -49,27 +53,54 @@ fn exactly(number: Number, unit: Str = "") -> Ratio {
 
 fn order(a: Ratio, b: Ratio) -> Int { a.top.mul(b.bottom).sub(b.top.mul(a.bottom)).sign() }
 
-// Returns none if the rate divides by zero.
-fn value_of(rate: Rate, case: Case) -> Ratio? {
+// Returns none if it divides by zero.
+fn combine(operator: Operator, a: Ratio, b: Ratio) -> Ratio? {
+  (x, y, bottom) = (a.top.mul(b.bottom), b.top.mul(a.bottom), a.bottom.mul(b.bottom))
+  match operator {
+    :add => Ratio { top: x.add(y), bottom }
+    :subtract => Ratio { top: x.sub(y), bottom }
+    :multiply => Ratio { top: a.top.mul(b.top), bottom }
+    :divide if y.is_zero() => none
+    :divide => Ratio { top: x.mul_int(y.sign()), bottom: y.abs() }
+    :least => if order(a, b) < 0 { a } else { b }
+    :greatest => if order(a, b) > 0 { a } else { b }
+  }
+}
+
+const zero = Number { digits: 0, places: 0 }
+
+// The rate's value for each way of taking each mention of a limit as zero or as the limit. Returns
+// none if it may divide by zero.
+fn values_of(rate: Rate, case: Case) -> List<Ratio>? {
   match rate {
-    :percentage(number) => exactly(number, "%")
-    :plain(number) => exactly(number)
-    :measured(analysis) => exactly(case.results[analysis].number, analysis.unit)
+    :percentage(number) => some([exactly(number, "%")])
+    :plain(number) => some([exactly(number)])
+    :measured(analysis) => {
+      reading = case.results[analysis]
+      var values: List<Ratio> = [exactly(reading.number, analysis.unit)]
+      if reading.is_limit { values.push(exactly(zero)) }
+      values
+    }
     :combined(operator, left, right) => {
-      a = try value_of(left, case)
-      b = try value_of(right, case)
-      (x, y, bottom) = (a.top.mul(b.bottom), b.top.mul(a.bottom), a.bottom.mul(b.bottom))
-      match operator {
-        :add => Ratio { top: x.add(y), bottom }
-        :subtract => Ratio { top: x.sub(y), bottom }
-        :multiply => Ratio { top: a.top.mul(b.top), bottom }
-        :divide if y.is_zero() => none
-        :divide => Ratio { top: x.mul_int(y.sign()), bottom: y.abs() }
-        :least => if order(a, b) < 0 { a } else { b }
-        :greatest => if order(a, b) > 0 { a } else { b }
+      (lefts, rights) = (try values_of(left, case), try values_of(right, case))
+      changes_sign = rights.any(b => b.top.negative) and rights.any(b => not b.top.negative)
+      if operator is :divide and changes_sign { return none }
+      var values = List<Ratio>()
+      for a in lefts {
+        for b in rights { values.push(try combine(operator, a, b)) }
       }
+
+      values
     }
   }
+}
+
+fn value_of(rate: Rate, case: Case) -> Ratio {
+  has_limit = analyses_in(rate).any(analysis => case.results[analysis].is_limit)
+  values = values_of(rate, case)
+    else fail if has_limit { Reason.open_rate } else { Reason.division_by_zero }
+  if values.any(value => order(value, values[0]) != 0) { fail Reason.open_rate }
+  values[0]
 }
 
 fn rounded(dividend: Integer, divisor: Integer, mode: Mode) -> Integer {
@@ -175,26 +206,43 @@ fn check_lot(case: Case) {
   }
 }
 
-fn is_met(condition: Condition, case: Case) -> Bool {
-  sign = order(exactly(case.results[condition.analysis].number), exactly(condition.threshold))
-  condition.comparison.symbol.contains(["<", "=", ">"][sign + 1])
+// Numbers that a reading may stand for. Drawn numbers have at most three places, so no threshold
+// lies between the last of these and the limit.
+fn possible(reading: Reading) -> List<Number> {
+  if not reading.is_limit { return [reading.number] }
+  limit = reading.number.digits * 10.pow(4 - reading.number.places)
+  [0, limit / 2, limit - 1].map(digits => Number { digits, places: 4 })
+}
+
+// Returns none if it may or may not be.
+fn is_met(condition: Condition, case: Case) -> Bool? {
+  answers = possible(case.results[condition.analysis]).map(number => {
+    sign = order(exactly(number), exactly(condition.threshold))
+    condition.comparison.symbol.contains(["<", "=", ">"][sign + 1])
+  })
+
+  if answers.has(not answers[0]) { none } else { answers[0] }
 }
 
 fn in_words(condition: Condition, case: Case) -> Text {
   analysis = condition.analysis
-  measured = case.results[analysis].number.with_unit(analysis.unit)
-  verb = if is_met(condition, case) { "is" } else { "is not" }
+  measured = case.results[analysis].text()
+  verb = if is_met(condition, case) == true { "is" } else { "is not" }
   threshold = condition.threshold.with_unit(analysis.unit)
   "{analysis.name} {measured} {verb} {condition.comparison.words} {threshold}"
 }
 
 // Returns the weight that the clause deducts, and its explanation.
 fn deduct(clause: Clause, basis: Integer, step: Integer, case: Case) -> (Integer, Text) {
-  if clause.conditions.first_where(condition => not is_met(condition, case)) is some(unmet) {
+  if clause.conditions.first_where(condition => is_met(condition, case) == false) is some(unmet) {
     return (Integer.from_int(0), "none of {clause.basis}, as {in_words(unmet, case)}")
   }
 
-  Ratio { top, bottom } = value_of(clause.rate, case) else fail Reason.division_by_zero
+  if clause.conditions.any(condition => is_met(condition, case) is none) {
+    fail Reason.open_condition
+  }
+
+  Ratio { top, bottom } = value_of(clause.rate, case)
   if top.negative { fail Reason.negative_rate }
   if bottom.sub(top).negative { fail Reason.rate_above_whole }
   amount = rounded(basis.mul(top), bottom.mul(step), case.mode).mul(step)
@@ -292,7 +340,10 @@ fn expect_agreement(case: Case) {
   expect (files, actual(case)) == (files, modeled(case))
 }
 
-test "the program agrees with the model" (seed: u64) { expect_agreement(cases.draw(seed)) }
+test "the program agrees with the model" (seed: u64) {
+  expect_agreement(cases.draw(seed))
+  expect_agreement(cases.draw(seed).with_limits(seed))
+}
 
 // This would notice if the draws stopped reaching part of the program.
 test "they agree on cases that are mostly settled, and meet every reason for a rejection" {
@@ -304,10 +355,58 @@ test "they agree on cases that are mostly settled, and meet every reason for a r
       :settled(_) => settled_count += 1
       :rejected(fault) => _ = reasons.add(fault.reason)
     }
+
+    limited = case.with_limits(u64(seed))
+    expect_agreement(limited)
+    if modeled(limited) is :rejected(fault) { _ = reasons.add(fault.reason) }
   }
 
   expect settled_count > 1500
   expect Reason.all.filter(reason => not reasons.has(reason)) == []
+}
+
+// The statement's names and figures, without the words beside them.
+fn figures_in(outcome: Outcome) -> List<Text>? {
+  :settled(lines) = outcome else return none
+  lines.map(
+    line => line.words()
+      .list()
+      .first_items(if line.starts_with("total ") { 3 } else { 2 })
+      .join(" ")
+  )
+}
+
+// This doesn't use the model's rules for limits, so it would notice a mistake that they share.
+test "a lot that's settled on limits gets the figures that its true results would" {
+  var tried_count = 0, in_rate_count = 0
+  for seed in 0..3000 {
+    case = cases.draw(u64(seed)).with_limits(u64(seed))
+    if not case.results.any((_, reading) => reading.is_limit) { continue }
+    figures = figures_in(actual(case)) else continue
+    tried_count += 1
+    if has_limit_in_a_used_rate(case) { in_rate_count += 1 }
+
+    var rng = random.new(u64(seed)), known = copy case
+    for _ in 0..6 {
+      for analysis, reading in case.results {
+        number = cases.pick(edit rng, possible(reading))
+        known.results[analysis] = Reading { number, unit: reading.unit }
+      }
+
+      files = case.contract_text() + case.lot_text() + known.lot_text()
+      expect (files, figures_in(actual(known))) == (files, some(figures))
+    }
+  }
+
+  expect tried_count > 300 and in_rate_count > 10
+}
+
+fn has_limit_in_a_used_rate(case: Case) -> Bool {
+  case.lines.any(line => {
+    line is :clause(clause)
+      and clause.conditions.all(condition => is_met(condition, case) == true)
+      and analyses_in(clause.rate).any(analysis => case.results[analysis].is_limit)
+  })
 }
 
 test "damaged input is settled or rejected, and never crashes" (
@@ -391,8 +490,7 @@ fn modeled_summary(drawn: Sheet) -> Text {
 }
 
 // Compares the summary and each lot's statement. Returns how many lots were settled.
-fn expect_sheet_agreement(seed: u64) -> Int {
-  drawn = cases.draw_sheet(seed)
+fn expect_sheet_agreement(drawn: Sheet, seed: u64) -> Int {
   (terms, text) = (drawn.terms.contract_text(), drawn.text(seed))
   (checked, entries) = {
     passed = checks.check(contract.parse(terms))
@@ -419,15 +517,32 @@ fn expect_sheet_agreement(seed: u64) -> Int {
   drawn.rows.count(lot_row => modeled_in_sheet(lot_row, drawn) is not none)
 }
 
-test "the program agrees with the model on a sheet" (seed: u64) { _ = expect_sheet_agreement(seed) }
+test "the program agrees with the model on a sheet" (seed: u64) {
+  _ = expect_sheet_agreement(cases.draw_sheet(seed), seed)
+  _ = expect_sheet_agreement(cases.draw_sheet(seed).with_limits(seed), seed)
+}
 
 test "they agree on sheets that often have several lots to add up" {
   var added_count = 0
   for seed in 0..1000 {
-    if expect_sheet_agreement(u64(seed)) > 1 { added_count += 1 }
+    if expect_sheet_agreement(cases.draw_sheet(u64(seed)), u64(seed)) > 1 { added_count += 1 }
   }
 
   expect added_count > 300
+}
+
+// The model gives a row the statement that it would get from a lot's file.
+test "they agree on sheets with results below a limit, which are often settled" {
+  var settled_count = 0
+  for seed in 0..1000 {
+    drawn = cases.draw_sheet(u64(seed)).with_limits(u64(seed))
+    _ = expect_sheet_agreement(drawn, u64(seed))
+    settled_count += drawn.rows.count(lot_row => {
+      modeled_in_sheet(lot_row, drawn) is some(lines) and lines.any(line => line.contains("<"))
+    })
+  }
+
+  expect settled_count > 100
 }
 
 test "a damaged sheet is settled or rejected, and never crashes" (position: u16, new_byte: u8?) {
