@@ -71,7 +71,17 @@ pub fn settle(checked: CheckedContract, entries: [Entry]) -> List<Listing> {
   }
 
   var listings = List<Listing>()
-  for entry in entries {
+  for done, entry in entries {
+    invariant listings.size == done and every at, earlier in entries[..done] {
+      listings[at].name == earlier.name
+        and is_outcome_for(
+          listings[at].outcome,
+          earlier,
+          rows_named(earlier.name, entries),
+          checked,
+        )
+    }
+
     invariant if every listing in listings { listing.outcome is :settled(_) } {
       settlement.settle never failed
     }

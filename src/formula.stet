@@ -295,8 +295,14 @@ pub fn Formula.is_fixed(self, results: Map<Text, Measurement>) -> Bool {
 
 // Bounds the formula's value. Returns none if it lacks a result, or may divide by zero.
 fn Formula.span(self, results: Map<Text, Measurement>) -> Span? {
+  claim never panics except ["deep recursion", Numeral.hundredths]
+
   var stack = List<Span>()
-  for term in @terms {
+  for done, term in @terms {
+    invariant operand_count(@terms[..done]) == stack.size
+
+    proof short_from(@terms, done + 1)
+
     match term {
       :number(number) => stack.push(Span.only(number.value()))
       :lab_result(name) => stack.push((try results.get(name)).span())

@@ -30,7 +30,7 @@ pub type Figure = lab_result | weight(Integer) | deduction(Charge)
 pub data Charge { basis: Integer, rate: Fraction?, amount: Integer }
 
 type Refusal =
-  | undecided(Condition)
+  | undecided(question: Text)
   | rate_not_fixed(Formula)
   | division_by_zero
   | negative_rate
@@ -384,7 +384,7 @@ fn charge_for(
 
   for condition in deduction.conditions {
     if is_limit_in(lot.results, condition.result_name) and holds(condition, lot) is none {
-      fail Refusal.undecided(condition)
+      fail Refusal.undecided(describe(condition, lot, "is"))
     }
   }
 
@@ -409,6 +409,8 @@ fn charge_for(
 // The lot has to give the result that the condition names. Returns none if that's given with `<`,
 // and only some of the values below its limit meet the condition.
 pub fn holds(condition: Condition, lot: Lot) -> Bool? {
+  claim result == is_met(condition, lot)
+
   Condition { result_name, comparison, threshold } = condition
   measured = lot.results[result_name]
   order = measured.quantity.value().compare(threshold.value())
@@ -439,7 +441,7 @@ pub fn describe(condition: Condition, lot: Lot, verb: Str) -> Text {
 
 fn Refusal.reason(self, lot: Lot) -> Text {
   match self {
-    :undecided(condition) => "depends on whether {describe(condition, lot, "is")}"
+    :undecided(question) => "depends on whether {question}"
     :rate_not_fixed(rate) => {
       var limits = List<Text>()
       for name in rate.result_names() {
