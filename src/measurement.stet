@@ -1,6 +1,8 @@
 // A lab result: what the lab measured, or the limit below which it can't measure.
 import big { Integer }
-import ./fraction { Fraction }
+import ./bounds { Bounds, is_at_most }
+import ./formula { value_of }
+import ./fraction { Fraction, Ratio }
 import ./numeral { Numeral }
 import ./quantity { Quantity }
 import ./span { Span }
@@ -15,11 +17,35 @@ pub const limit_sign = "<"
 // No result is below zero.
 pub fn can_be_limit(number: Numeral) -> Bool { not number.digits.is_zero() }
 
+// Whether a perfect lab could have found `actual`, where this one was given.
+pub spec fn Measurement.allows(self, actual: Measurement) -> Bool {
+  if not @is_limit { return actual == self }
+  not actual.is_limit
+    and actual.quantity.unit == @quantity.unit
+    and not is_at_most(value_of(@quantity), value_of(actual.quantity))
+}
+
+pub spec fn Measurement.bounds(self) -> Bounds {
+  high = value_of(@quantity)
+  Bounds { low: if @is_limit { Ratio { top: 0, bottom: 1 } } else { high }, high }
+}
+
 pub fn Measurement.span(self) -> Span {
+  claim result.value() == @bounds()
+
   high = @quantity.value()
   if @is_limit { Span { low: Fraction.whole(Integer.from_int(0)), high } } else { Span.only(high) }
 }
 
 pub fn Measurement.text(self) -> Text {
+  claim if @is_limit { result.starts_with("<") }
+
   if @is_limit { "{limit_sign}{@quantity.text()}" } else { @quantity.text() }
+}
+
+// Whether `actual` has the same results, with a true value in place of each limit.
+pub spec fn could_be(results: Map<Text, Measurement>, actual: Map<Text, Measurement>) -> Bool {
+  (every name, _ in actual { results.has(name) }) and every name, measured in results {
+    actual.get(name) is some(other) and measured.allows(other)
+  }
 }

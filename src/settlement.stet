@@ -131,7 +131,7 @@ spec fn is_charge_for(
   basis = charge.basis.value()
   rate = charge.rate else return is_ruled_out(deduction, lot) and amount == 0
   applies(deduction, lot)
-    and deduction.rate.is_fixed(lot.results)
+    and deduction.rate.has_one_value(lot.results)
     and deduction.rate.value(lot.results) == rate.value()
     and 0 <= rate.numerator.value() <= rate.denominator.value()
     and 0 <= amount <= basis
@@ -154,7 +154,7 @@ spec fn is_refused(
   round: Round,
 ) -> Bool {
   if is_ruled_out(deduction, lot) { return false }
-  if not applies(deduction, lot) or not deduction.rate.is_fixed(lot.results) { return true }
+  if not applies(deduction, lot) or not deduction.rate.has_one_value(lot.results) { return true }
   rate = deduction.rate.value(lot.results) else return true
   not 0 <= rate.top <= rate.bottom or any amount: Integer {
     amount.value() > basis.value()

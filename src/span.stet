@@ -1,8 +1,11 @@
 // Arithmetic on numbers of which only the bounds are known.
+import ./bounds { Bounds }
 import ./fraction { Fraction }
 
 // Any number from `low` to `high`, both included.
 pub data Span { low: Fraction, high: Fraction }
+
+pub spec fn Span.value(self) -> Bounds { Bounds { low: @low.value(), high: @high.value() } }
 
 pub fn Span.only(number: Fraction) -> Span { Span { low: number, high: number } }
 
@@ -17,14 +20,19 @@ pub fn Span.minus(self, other: Span) -> Span {
 }
 
 pub fn Span.times(self, other: Span) -> Span {
+  claim result.value() == bounds.multiplied(@value(), other.value())
+
   a = @scaled_by(other.low)
   b = @scaled_by(other.high)
   Span { low: a.low.least(b.low), high: a.high.greatest(b.high) }
 }
 
 fn Span.scaled_by(self, factor: Fraction) -> Span {
+  claim result.value() == bounds.scaled(@value(), factor.value())
+
   (low, high) = (@low.times(factor), @high.times(factor))
-  if factor.numerator.sign() < 0 { Span { low: high, high: low } } else { Span { low, high } }
+  proof fraction.negative_is_below_zero(factor.numerator)
+  if factor.numerator.negative { Span { low: high, high: low } } else { Span { low, high } }
 }
 
 // Returns none if `other` may be zero.
