@@ -6,11 +6,13 @@ part proofs/settlement
 
 import big { Integer }
 import ./availability
+import ./bounds
 import ./checks { CheckedContract }
 import ./contract { Comparison, Condition, Deduction, Definition, Meaning, Remainder }
 import ./formula { Formula, is_limit_in }
-import ./fraction { Fraction, is_rounded }
+import ./fraction { Fraction, Ratio, is_rounded }
 import ./lot { Lot, delivered_name }
+import ./measurement { could_be }
 import ./numeral { Numeral }
 import ./problem { Problem, Rejected }
 import ./soundness { subtracted_to_make }
@@ -313,6 +315,45 @@ pub proof fn percentages_are_possible(settled: Settlement, checked: CheckedContr
       given.number.digits.value() <= 100 * big.power(10, given.number.places)
     }
   }
+}
+
+// Nobody gains or loses by a lab's limit. Whatever the true results are, each clause would deduct
+// just the same from its basis.
+pub proof fn limits_change_no_deduction(
+  settled: Settlement,
+  checked: CheckedContract,
+  lot: Lot,
+  actual: Lot,
+) {
+  spec round = checked.contract.rounding.mode.round
+
+  require is_settlement_of(settled, checked, lot), could_be(lot.results, actual.results)
+
+  claim every at, definition in checked.contract.definitions {
+    if definition.meaning is :deduction(deduction) {
+      settled.figures[at] is :deduction(charge)
+        and is_due(charge, deduction, actual, settled.step, round)
+    }
+  } by {
+    if definition.meaning is :deduction(deduction) and settled.figures[at] is :deduction(charge) {
+      charge_is_due(charge, deduction, lot, actual, settled.step, round)
+    }
+  }
+}
+
+// The amount is nothing if a condition fails, and otherwise the rate's share of the basis.
+spec fn is_due(
+  charge: Charge,
+  deduction: Deduction,
+  lot: Lot,
+  step: Integer,
+  round: Round,
+) -> Bool {
+  amount = charge.amount.value()
+  if is_ruled_out(deduction, lot) { return amount == 0 }
+  applies(deduction, lot)
+    and deduction.rate.value(lot.results) is some(rate)
+    and is_rounded(amount, rate.top * charge.basis.value(), rate.bottom, step.value(), round)
 }
 
 // The rules leave no choice, so `settle` gives the only settlement that meets them.
