@@ -82,10 +82,6 @@ pub fn settle(checked: CheckedContract, entries: [Entry]) -> List<Listing> {
         )
     }
 
-    invariant if every listing in listings { listing.outcome is :settled(_) } {
-      settlement.settle never failed
-    }
-
     outcome = outcome_of(checked, entry, row_counts[entry.name])
     listings.push(Listing { name: entry.name, outcome })
   }

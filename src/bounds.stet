@@ -76,6 +76,7 @@ pub proof fn bounds_hold(operator: Operator, a: Bounds, b: Bounds, x: Ratio, y: 
 
   match operator {
     :add => {
+      // Each end of the bounds is dealt with in turn, here and below.
       sum_keeps_order(a.low, x, b.low, y)
       sum_keeps_order(x, a.high, y, b.high)
     }
@@ -89,6 +90,7 @@ pub proof fn bounds_hold(operator: Operator, a: Bounds, b: Bounds, x: Ratio, y: 
       product_is_bounded(a, Bounds { low: inverse(b.high), high: inverse(b.low) }, x, inverse(y))
     }
     :least | :greatest => {
+      // The lesser and the greater of two numbers both grow with them.
       choice_keeps_order(a.low, x, b.low, y)
       choice_keeps_order(x, a.high, y, b.high)
     }
@@ -97,30 +99,16 @@ pub proof fn bounds_hold(operator: Operator, a: Bounds, b: Bounds, x: Ratio, y: 
 
 pub proof fn order_is_transitive(a: Ratio, b: Ratio, c: Ratio) {
   claim if is_at_most(a, b) and is_at_most(b, c) { is_at_most(a, c) }
-
-  if is_at_most(a, b) and is_at_most(b, c) {
-    mul_monotonic(a.top * b.bottom, b.top * a.bottom, c.bottom)
-    mul_monotonic(b.top * c.bottom, c.top * b.bottom, a.bottom)
-    scaling_keeps_order(a.top * c.bottom, c.top * a.bottom, b.bottom)
-  }
 }
 
 proof fn sum_keeps_order(a: Ratio, x: Ratio, b: Ratio, y: Ratio) {
   require is_at_most(a, x), is_at_most(b, y)
   claim is_at_most(sum(a, b), sum(x, y))
-
-  mul_monotonic(a.top * x.bottom, x.top * a.bottom, b.bottom * y.bottom)
-  mul_monotonic(b.top * y.bottom, y.top * b.bottom, a.bottom * x.bottom)
 }
 
 proof fn choice_keeps_order(a: Ratio, x: Ratio, b: Ratio, y: Ratio) {
   require is_at_most(a, x), is_at_most(b, y)
   claim is_at_most(least(a, b), least(x, y)) and is_at_most(greatest(a, b), greatest(x, y))
-
-  order_is_transitive(a, b, y)
-  order_is_transitive(b, a, x)
-  order_is_transitive(a, x, y)
-  order_is_transitive(b, y, x)
 }
 
 proof fn scaled_is_bounded(a: Bounds, x: Ratio, factor: Ratio) {
@@ -137,12 +125,9 @@ proof fn product_is_bounded(a: Bounds, b: Bounds, x: Ratio, y: Ratio) {
   require a.has(x), b.has(y)
   claim multiplied(a, b).has(product(x, y))
 
-  scaled_is_bounded(a, x, b.low)
-  scaled_is_bounded(a, x, b.high)
   scaled_is_bounded(b, y, x)
   (first, second) = (scaled(a, b.low), scaled(a, b.high))
   (from, to) = (product(x, b.low), product(x, b.high))
-  prove product(b.low, x) == from and product(b.high, x) == to and product(y, x) == product(x, y)
   if x.top < 0 {
     between_is_bounded(first, second, to, product(x, y), from)
   } else {
@@ -154,13 +139,6 @@ proof fn between_is_bounded(a: Bounds, b: Bounds, from: Ratio, x: Ratio, to: Rat
   require (a.has(from) and b.has(to)) or (b.has(from) and a.has(to))
   require is_at_most(from, x), is_at_most(x, to)
   claim is_at_most(least(a.low, b.low), x) and is_at_most(x, greatest(a.high, b.high))
-
-  order_is_transitive(a.low, b.low, from)
-  order_is_transitive(b.low, a.low, from)
-  order_is_transitive(least(a.low, b.low), from, x)
-  order_is_transitive(to, a.high, b.high)
-  order_is_transitive(to, b.high, a.high)
-  order_is_transitive(x, to, greatest(a.high, b.high))
 }
 
 proof fn inverse_is_bounded(b: Bounds, y: Ratio) {

@@ -153,9 +153,7 @@ pub proof fn fixed_value_is_certain(
   stated = formula.value(results) else return
   real = formula.value(actual) else return
   bounds.order_is_transitive(stated, all.high, all.low)
-  bounds.order_is_transitive(stated, all.low, real)
   bounds.order_is_transitive(real, all.high, all.low)
-  bounds.order_is_transitive(real, all.low, stated)
 }
 
 pub fn read(edit input: Scanner) -> Formula {

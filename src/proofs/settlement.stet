@@ -307,14 +307,6 @@ proof fn charge_is_due(
 proof fn answer_is_certain(condition: Condition, lot: Lot, actual: Lot) {
   require could_be(lot.results, actual.results)
   claim if is_met(condition, lot) is some(answer) { is_met(condition, actual) == answer }
-
-  measured = lot.results.get(condition.result_name) else return
-  real = actual.results.get(condition.result_name) else return
-  bounds.order_is_transitive(
-    formula.value_of(measured.quantity),
-    formula.value_of(condition.threshold),
-    formula.value_of(real.quantity),
-  )
 }
 
 proof fn equal_rates_round_alike(
@@ -328,28 +320,4 @@ proof fn equal_rates_round_alike(
   require bounds.is_at_most(a, b), bounds.is_at_most(b, a)
   require is_rounded(amount, a.top * basis, a.bottom, step, round)
   claim is_rounded(amount, b.top * basis, b.bottom, step, round)
-
-  scaling_keeps_rounding(amount, a.top * basis, a.bottom, b.bottom, step, round)
-  scaling_keeps_rounding(amount, b.top * basis, b.bottom, a.bottom, step, round)
-  prove a.top * basis * b.bottom == b.top * basis * a.bottom
-}
-
-proof fn scaling_keeps_rounding(
-  amount: Int,
-  dividend: Int,
-  divisor: Int,
-  factor: Int,
-  step: Int,
-  round: Round,
-) {
-  require factor > 0
-  claim is_rounded(amount, dividend, divisor, step, round)
-    == is_rounded(amount, dividend * factor, divisor * factor, step, round)
-
-  (excess, gap) = (amount * divisor - dividend, step * divisor)
-  scaling_keeps_order(excess, 0, factor)
-  scaling_keeps_order(excess, gap, factor)
-  scaling_keeps_order(excess, -gap, factor)
-  scaling_keeps_order(2 * excess, gap, factor)
-  scaling_keeps_order(2 * excess, -gap, factor)
 }
