@@ -43,7 +43,9 @@ for n in range(LOTS):
     weight = LONG_WEIGHT if n == LOTS - 1 else f"{rng.uniform(1, 50_000):.{rng.randrange(5)}f}"
     stones = rng.choice(["", "n/a"]) if n % 10 == 7 else f"{rng.uniform(0, 4):.1f}"
     moisture = f"{rng.uniform(10, 15):.2f}"
-    lots.append([f"{moisture}%", name, "Hill Estate,\nBlock 2", weight, stones])
+    # Any result below this limit is within the threshold, so it has the same figures.
+    cell = "<1.0" if n % 10 == 5 and Decimal(stones) < 1 else stones
+    lots.append([f"{moisture}%", name, "Hill Estate,\nBlock 2", weight, cell])
     if n % 10 in (3, 7):
         expected.append([name, "rejected"] + [""] * 6)
         # A missing result is reported for cleaning, and again for drying's basis.
