@@ -39,8 +39,8 @@
   the clauses that it lost.
 - A number is digits with an optional point between them. A sign, an exponent or a comma is
   refused, and so is `min(1,5)`: put a space after its comma.
-- Only a lab result may have `<` before its number, which then can't be zero. It may be zero itself,
-  but not the limit. So `<1%` is below 1% and at least 0%, and may or may not be above 0%.
+- Only a lab result may have `<` before its number, which then can't be zero. The true value may be
+  zero, but not the limit. So `<1%` is below 1% and at least 0%, and may or may not be above 0%.
 - A clause deducts nothing if one of its conditions fails for every value below the limit, and the
   statement shows the first that does. Failing that, the lot is rejected if a condition holds for
   only some of those values, even if the rate would be 0%.

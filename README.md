@@ -46,6 +46,30 @@ moisture = 13.5%
 volatile_oil = 2.4 ml/100g
 ```
 
+### A result below the lab's limit
+Write it as the certificate does, with `<` before its number, in any unit. Spaces may follow the `<`.
+The number can't be zero, and the delivered weight can't have a `<`.
+
+```
+foreign_matter = <0.1%
+aflatoxin = <2 ppb
+```
+
+The statement keeps the sign:
+
+    none of delivered, as foreign_matter <0.1% is not above 1%
+
+Such a result may be anything from zero up to its limit, and no one value stands in for it. So the
+lot is rejected if that leaves it open whether a clause applies, or at what rate. Under the contract
+below:
+
+| Result | Outcome |
+|-|-|
+| `foreign_matter = <1%` | No cleaning is deducted. |
+| `foreign_matter = <2%` | Rejected, as it may or may not be above 1%. |
+| `volatile_oil = <0.5 ml/100g` | 3% is deducted, as every such value reaches the cap. |
+| `volatile_oil = <1.5 ml/100g` | Rejected, as the rate may be anything from 2.5% to 3%. |
+
 ## A sheet of lots
 `batch CONTRACT SHEET` settles every lot of a comma-separated sheet, as a spreadsheet saves it in
 UTF-8. Spaces around a cell's text are ignored, and so are empty rows.
@@ -58,8 +82,9 @@ K-3,Lake Farm,4000.5,1.5,12.4%,1.9
 ```
 
 The headings may be in any order. `lot` holds the names, `delivered` and the declared results each
-have the contract's unit, and any other column is ignored. A number may repeat its heading's unit.
-An empty cell is something that the lot doesn't give.
+have the contract's unit, and any other column is ignored. Headings are case-sensitive, so
+`Moisture (%)` isn't the column for `moisture`. A number may repeat its heading's unit, and a result
+may be below a limit, as `<0.1` or `<0.1%`. An empty cell is something that the lot doesn't give.
 
 ```
 lot,status,delivered (kg),cleaning (kg),cleaned (kg),drying (kg),dried (kg),low_oil (kg),total deducted (kg),payable (kg)
@@ -149,14 +174,18 @@ and end with the cells of the output. They rely on the claims of Stet's own libr
 - A clause whose conditions don't all hold deducts nothing. Otherwise its rate is the exact value of
   its formula, and is from 0 to 100%. It deducts that rate times the weight that it names, rounded
   once, to the contract's step and in its mode.
+- Whatever a result that's given with `<` really is, from zero up to its limit, each clause would
+  deduct just the same from its basis.
 - No deduction is negative or more than its basis.
 - Each named weight is the weight that it starts from, less the deductions that it lists. It lies
   between the payable weight and the delivered one, so a basis is never negative.
 - The deductions add up to the delivered weight less the payable weight, which is never below zero.
 
 **Proved of which lots are settled**, under a contract that has passed `check`
-- A lot is rejected only if no figures would meet the rules above, and only one set of figures can.
-- A lot that meets the first three of those rules, and to which no clause applies, is paid in full.
+- A lot is rejected only if no figures would meet the rules above, or if a result that's given with
+  `<` leaves a clause open, as NOTES.md defines that. Only one set of figures can meet them.
+- A lot that meets the first three of those rules is paid in full if each clause has a condition that
+  fails, for every value below any limit.
 - Working out the figures always ends in a settlement or a rejection. It can't crash, short of
   running out of memory or stack, or meeting a percentage with about 2^56 decimal places.
 
@@ -171,7 +200,8 @@ and end with the cells of the output. They rely on the claims of Stet's own libr
 
 **Proved of a sheet**
 - Each row after the headings is listed once, in order and under its own name.
-- A lot that's read has just the numbers that its cells spell, in their columns' units. An empty cell
+- A lot that's read has just the numbers that its cells spell, in their columns' units. A result is a
+  limit if, and only if, its cell begins with `<`, and the weight's cell never does. An empty cell
   gives nothing, and a lot with an unreadable weight or declared result is never settled.
 - A lot that's read is settled if, and only if, it could be settled alone and its name is its own,
   isn't empty and isn't `total`. It then has the figures that it would get alone. No name is paid
@@ -190,6 +220,8 @@ and end with the cells of the output. They rely on the claims of Stet's own libr
   spells, and every operator in a formula has its operands.
 - Splitting a sheet into cells, finding its columns, every reason for rejecting it whole, and that
   no good cell is taken for an unreadable one.
+- That a result with `<` is read alike from a lot's file and from a sheet, and that every statement
+  and rejection shows it with its `<`.
 - The headings that `batch` prints, its count of settled lots and its quoting.
 - Laying the statement's cells out in columns, the heading, the note on rounding, and the
   explanation beside each figure, including the rate that it shows.
