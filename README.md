@@ -154,15 +154,16 @@ Each statement takes one line, and a name has to be defined above the lines that
 NOTES.md has the finer rules.
 
 ## What's proved, and what's tested
-The proofs begin with a contract and a lot that have been read, and end with the cells of the
-statement's table. For a sheet, they begin with its rows of cells and the columns that were found,
-and end with the cells of the output. They rely on the claims of Stet's own libraries.
+The proofs cover checking a contract, working out the figures and putting them in a table's cells.
+Turning those cells into text is only tested, and so is most of reading the files. So each rule below
+is about the contract and the lots as they were read. The proofs rely on the claims of Stet's own
+libraries.
 
 **Proved of `check`** (src/soundness.stet has the rules)
 - In a contract that passes, no name has two meanings. Every basis is the delivered weight or a
   weight defined above it, and every other name is defined above its use, as the right kind of
   thing. Each threshold is in its result's unit, and no deduction comes off a weight twice.
-- No rate in it is a plain number, or mixes one with a percentage, by the sorting in NOTES.md.
+- No rate in it is a plain number, or mixes one with a percentage, as NOTES.md defines those.
   Every rate has a division in it, or something that is in `%`.
 - A contract that meets those rules, and doesn't define `delivered` or `payable`, is never rejected.
 
@@ -174,18 +175,19 @@ and end with the cells of the output. They rely on the claims of Stet's own libr
 - A clause whose conditions don't all hold deducts nothing. Otherwise its rate is the exact value of
   its formula, and is from 0 to 100%. It deducts that rate times the weight that it names, rounded
   once, to the contract's step and in its mode.
-- Whatever a result that's given with `<` really is, from zero up to its limit, each clause would
-  deduct just the same from its basis.
+- If a result is given with `<`, each clause would deduct the same for any true value from zero up to
+  that limit.
 - No deduction is negative or more than its basis.
 - Each named weight is the weight that it starts from, less the deductions that it lists. It lies
   between the payable weight and the delivered one, so a basis is never negative.
 - The deductions add up to the delivered weight less the payable weight, which is never below zero.
 
 **Proved of which lots are settled**, under a contract that has passed `check`
-- A lot is rejected only if no figures would meet the rules above, or if a result that's given with
-  `<` leaves a clause open, as NOTES.md defines that. Only one set of figures can meet them.
+- Only one set of figures can meet the rules above. A lot is rejected only if none does, or if a
+  result with `<` leaves a clause open. NOTES.md says when it does, which includes a few cases where
+  every true value would give the same figure.
 - A lot that meets the first three of those rules is paid in full if each clause has a condition that
-  fails, for every value below any limit.
+  fails. For a result with `<`, the condition has to fail for every value below the limit.
 - Working out the figures always ends in a settlement or a rejection. It can't crash, short of
   running out of memory or stack, or meeting a percentage with about 2^56 decimal places.
 
@@ -199,30 +201,35 @@ and end with the cells of the output. They rely on the claims of Stet's own libr
   read. A rejection prints nothing there.
 
 **Proved of a sheet**
-- Each row after the headings is listed once, in order and under its own name.
-- A lot that's read has just the numbers that its cells spell, in their columns' units. A result is a
-  limit if, and only if, its cell begins with `<`, and the weight's cell never does. An empty cell
-  gives nothing, and a lot with an unreadable weight or declared result is never settled.
-- A lot that's read is settled if, and only if, it could be settled alone and its name is its own,
-  isn't empty and isn't `total`. It then has the figures that it would get alone. No name is paid
-  twice. The lot for a `statement` is settled by the same rules.
+- Each row after the headings is read as one lot. Each lot is listed once, in order and under its own
+  name.
+- A lot has just the numbers that are written in its cells. A result is a limit if, and only if, its
+  cell begins with `<`. An empty cell gives nothing. A lot is never settled if its weight has a `<`,
+  or if its weight or a declared result is unreadable.
+- A lot whose cells were readable is settled if, and only if, it could be settled alone and its name
+  isn't empty, `total` or exactly another row's. So no name is paid twice. A settled lot has the
+  figures that it would get alone, in `batch` and in `statement`.
 - A settled lot's row shows its figures, with a column for each deduction and named weight in the
   contract's order. A rejected lot's row shows none.
-- Each total is the exact sum of its column over the settled lots, to the most places that they or
-  the step have. The deductions' totals add up to the total deducted, and that's the delivered total
-  less the payable one.
-- `batch` prints just that summary on standard output, and `statement` just the name and that lot's
-  statement. A rejection with exit code 1 prints nothing there.
+- Each total is the exact sum of its column over the settled lots. The deductions' totals add up to
+  the total deducted, and that's the delivered total less the payable one.
+- `batch` prints nothing but its table on standard output, and `statement` nothing but the name and
+  that lot's statement. If the whole sheet or the named lot is rejected, they print nothing there.
 
 **Only tested**
 - Reading the files. That includes rejecting a deduction that states no basis, and the precedence of
   a formula's operators. Two parts are proved: a string of digits is read as the number that it
   spells, and every operator in a formula has its operands.
-- Splitting a sheet into cells, finding its columns, every reason for rejecting it whole, and that
-  no good cell is taken for an unreadable one.
+- That no lot is lost or changed between being read and being settled.
+- Splitting a sheet into rows and cells, finding its columns, and that no good cell is taken for an
+  unreadable one.
+- Every reason for rejecting a whole sheet. That includes a heading in the wrong unit, such as
+  `delivered (lb)`, and one that the contract works out, such as `cleaned (kg)`. The proofs take each
+  column to be in the contract's unit.
 - That a result with `<` is read alike from a lot's file and from a sheet, and that every statement
   and rejection shows it with its `<`.
-- The headings that `batch` prints, its count of settled lots and its quoting.
+- Writing `batch`'s table as comma-separated text, with every row and the right quotes. Its headings
+  and its count of settled lots are only tested too.
 - Laying the statement's cells out in columns, the heading, the note on rounding, and the
   explanation beside each figure, including the rate that it shows.
 - What a rejection says, including which bases depend on a missing result, and the exit codes.
