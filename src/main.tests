@@ -633,3 +633,17 @@ test "a rate that reaches its cap is settled on a limit, and one that doesn't is
     ])
   })
 }
+
+const pepper_headings = "lot,delivered (kg),foreign_matter (%),moisture (%),volatile_oil (ml/100g)"
+
+test "two sheets that are joined end to end get no figures" with scenarios {
+  swapped = "lot,delivered (kg),moisture (%),foreign_matter (%),volatile_oil (ml/100g)"
+  (mark, second) = (each("", "\u{feff}"), each(swapped, pepper_headings))
+  with_tool(() => {
+    write_file("a.csv", "{mark}{pepper_headings}\nA,1000,2,13,2\n{mark}{second}\nB,1000,13,2,2\n")
+    for command in ["statement contract a.csv B", "batch contract a.csv"] {
+      expect run_command(command)
+        == rejected(["a.csv:3: this is another row of headings: are two sheets joined?"])
+    }
+  })
+}
