@@ -545,6 +545,36 @@ test "they agree on sheets with results below a limit, which are often settled" 
   expect settled_count > 100
 }
 
+// Gives the lines at which the whole sheet is rejected.
+fn lines_rejected(text: Str, checked: checks.CheckedContract) -> List<Int?> {
+  _ = sheet.parse(text, checked) catch rejected {
+    return rejected.problems.map(problem => problem.line)
+  }
+
+  []
+}
+
+test "no lot is ever read by another sheet's headings" {
+  var joined_count = 0
+  for seed in 0..500 {
+    var rng = random.new(u64(seed)), drawn = cases.draw_sheet(u64(seed))
+    if is_rejected_whole(drawn) { continue }
+    joined_count += 1
+    var text = drawn.text(u64(seed)), starts = List<Int?>()
+    for _ in 0..1 + rng.below(2) {
+      if rng.chance(0.7) { rng.shuffle(edit drawn.columns) }
+      text.add(cases.pick(edit rng, ["\n", "\r\n", "\n\n"]))
+      starts.push(text.count("\n") + 1)
+      text.add(drawn.text(u64(rng.below(1000))))
+    }
+
+    checked = checks.check(contract.parse(drawn.terms.contract_text()))
+    expect (text, lines_rejected(text, checked)) == (text, starts)
+  }
+
+  expect joined_count > 300
+}
+
 test "a damaged sheet is settled or rejected, and never crashes" (position: u16, new_byte: u8?) {
   var damaged = copy pepper_sheet
   index = Int(position) % damaged.size

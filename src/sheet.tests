@@ -112,3 +112,24 @@ test "a sheet needs a lot" {
     problems: [Problem { line: none, message: "the sheet has no lots" }],
   }
 }
+
+test "a later row is one of headings if, and only if, it has both 'lot' and 'delivered'" {
+  names: List<Text> = ["lot", " lot\t", `" lot"`]
+  weights: List<Text> = ["delivered", "delivered (kg)", "delivered\u{a0}( lb )", `"delivered()"`]
+  cells = names + weights + ["Lot", "lot (kg)", "lots", "Delivered", "delivered late", "1"]
+  mark = each("", "\u{feff}", "\u{feff} ")
+  for first in cells {
+    // A quote after a byte order mark is broken quoting.
+    if mark != "" and first.has('"') { continue }
+    for last in cells {
+      text = "{heading_row}\nn/a,1,A,1,1\n{mark}{first},1,B,1,{last}"
+      has_both =
+        [first, last].any(cell => names.has(cell)) and [first, last].any(cell => weights.has(cell))
+      if has_both {
+        expect entries_in(text) fails Rejected { problems: [Problem { line: some(3), .. }] }
+      } else {
+        expect entries_in(text).size == 2
+      }
+    }
+  }
+}
