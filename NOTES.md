@@ -28,6 +28,7 @@
 17. It gets the same figures from a lot's file as from a sheet.
 18. It never counts as zero, as its limit or as any other one value. A lot is only settled if every
     value from zero up to the limit would give the same figures.
+19. No lot gets figures from a sheet with repeated headings.
 
 ## Other rules
 - One rejected deduction rejects the whole lot.
@@ -93,5 +94,5 @@
 - Lots' names are compared after their spaces are dropped, and are case-sensitive. `statement` takes
   NAME exactly as `batch` lists it, without the quotes.
 - A sheet's problems are reported in stages too: the contract, the quoting, the rows' lengths, the
-  headings, and a lack of lots. A lot's reasons are any fault in its name, and then
-  its unreadable cells and missing weight or, if there are none, what `settle` would say.
+  headings, a lack of lots, and repeated headings. A lot's reasons are any fault in its name, and
+  then its unreadable cells and missing weight or, if there are none, what `settle` would say.

@@ -103,6 +103,8 @@ gives each one's line, name and reasons.
 - **The whole sheet is rejected,** with exit code 1 and no figures, if:
   - the contract is rejected;
   - it has no lots, its quoting is broken, or a row has more or fewer cells than the headings;
+  - a later row has both a cell `lot` and a cell `delivered`, the latter with or without a unit in
+    parentheses, as when two sheets are joined end to end;
   - it has no column for `lot`, `delivered` or a result that a clause names;
   - `lot`, `delivered` or a declared result has two columns;
   - the heading of `delivered` or a declared result lacks the contract's unit;

@@ -36,6 +36,30 @@ pub fn read(headings: Row, checked: CheckedContract) -> Layout {
   fail Rejected { problems: messages.map(message => Problem { line: headings.line, message }) }
 }
 
+// Reports each of the lots' rows that's really another row of headings. The lots below it would be
+// read by the wrong columns.
+pub fn check_not_repeated(lot_rows: [Row]) {
+  message = "this is another row of headings: are two sheets joined?"
+  var problems = List<Problem>()
+  for row in lot_rows {
+    if are_headings(row.cells) { problems.push(Problem { line: row.line, message }) }
+  }
+
+  if not problems.is_empty() { fail Rejected { problems } }
+}
+
+fn are_headings(cells: [Text]) -> Bool {
+  var has_lot = false, has_delivered = false
+  for at, cell in cells {
+    // A sheet that's joined to another still begins with its own byte order mark.
+    heading: Str = if at == 0 { unicode.trim(cell.trim_prefix("\u{feff}")) } else { cell }
+    if heading == lot_heading { has_lot = true }
+    if name_and_unit(heading).0 == delivered_name { has_delivered = true }
+  }
+
+  has_lot and has_delivered
+}
+
 pub fn with_unit(name: Str, unit: Str) -> Text { "{name} ({unit})" }
 
 // Takes a heading such as `moisture (%)` apart.

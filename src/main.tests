@@ -647,3 +647,16 @@ test "two sheets that are joined end to end get no figures" with scenarios {
     }
   })
 }
+
+test "a second sheet's line is given even if it's wider, or its headings are quoted"
+    with scenarios {
+  (second, message) = each(
+    ("{pepper_headings},note", "the row has 6 cells, but the sheet has 5 headings"),
+    ("\"lot\",\"delivered (kg)\",a,b,c", "this is another row of headings: are two sheets joined?"),
+    ("\u{feff}\"lot\",\"delivered (kg)\",a,b,c", "an unquoted cell contains a quote"),
+  )
+  with_tool(() => {
+    write_file("a.csv", "{pepper_headings}\nA,1000,2,13,2\n{second}\n")
+    expect run_command("batch contract a.csv") == rejected(["a.csv:3: {message}"])
+  })
+}

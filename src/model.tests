@@ -556,7 +556,7 @@ fn lines_rejected(text: Str, checked: checks.CheckedContract) -> List<Int?> {
 
 test "no lot is ever read by another sheet's headings" {
   var joined_count = 0
-  for seed in 0..500 {
+  for seed in 0..600 {
     var rng = random.new(u64(seed)), drawn = cases.draw_sheet(u64(seed))
     if is_rejected_whole(drawn) { continue }
     joined_count += 1
