@@ -660,3 +660,43 @@ test "a second sheet's line is given even if it's wider, or its headings are quo
     expect run_command("batch contract a.csv") == rejected(["a.csv:3: {message}"])
   })
 }
+
+const pepper_summary_headings = "lot,status,delivered (kg),cleaning (kg),cleaned (kg),drying (kg),"
+  + "dried (kg),low_oil (kg),total deducted (kg),payable (kg)"
+
+test "a sum row isn't paid, wherever its name has 'total'" with scenarios {
+  text = """
+    {pepper_headings}
+    A,1000,2,13,2
+    Hill Estate Total,1000,2,13,2
+    B,1000,2,13,2
+    SUBTOTAL,1000,2,13,2
+    Grand Total,2000,2,13,2
+    Total:,2000,2,13,2
+
+    """
+  stdout = """
+    {pepper_summary_headings}
+    A,settled,1000.00,10.00,990.00,11.25,978.75,0.00,21.25,978.75
+    Hill Estate Total,rejected,,,,,,,,
+    B,settled,1000.00,10.00,990.00,11.25,978.75,0.00,21.25,978.75
+    SUBTOTAL,rejected,,,,,,,,
+    Grand Total,rejected,,,,,,,,
+    Total:,rejected,,,,,,,,
+    total,2 of 6 settled,2000.00,20.00,1980.00,22.50,1957.50,0.00,42.50,1957.50
+
+    """
+  stderr = """
+    a.csv:3: lot 'Hill Estate Total': a row with this name is taken for a sum row
+    a.csv:5: lot 'SUBTOTAL': a row with this name is taken for a sum row
+    a.csv:6: lot 'Grand Total': a row with this name is taken for a sum row
+    a.csv:7: lot 'Total:': a row with this name is taken for a sum row
+
+    """
+  with_tool(() => {
+    write_file("a.csv", text)
+    expect run_command("batch contract a.csv") == CommandResult { exit_code: 4, stdout, stderr }
+    expect run_command("statement contract a.csv 'Grand Total'")
+      == rejected(["a.csv:6: lot 'Grand Total': a row with this name is taken for a sum row"])
+  })
+}
