@@ -20,7 +20,7 @@ spec fn rows_named(name: Str, entries: [Entry]) -> Int {
 // The entry has a name of its own that isn't a sum row's, and a lot that `settle` would accept.
 spec fn is_payable(entry: Entry, row_count: Int, checked: CheckedContract) -> Bool {
   entry.name != ""
-    and entry.name.lower_ascii() != "total"
+    and not entry.name.lower_ascii().contains("total")
     and row_count <= 1
     and entry.reading is :lot(lot)
     and can_be_settled(checked, lot)

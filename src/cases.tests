@@ -278,7 +278,9 @@ fn draw_row(edit rng: Rng, terms: Case, columns: [Text]) -> SheetRow {
   var results = copy other.results
   results.retain((analysis, _) => columns.has(analysis.name))
   name: Text = if rng.chance(0.3) {
-    pick(edit rng, ["", "total", "Total", "k-1", "a, \"b\"", "a\nb"])
+    part = pick(edit rng, ["total", "Total", "TOTAL", "toTal", "Tota l"])
+    long_name = pick(edit rng, ["", "Sub", "é "]) + part + pick(edit rng, ["", "s", ":"])
+    pick(edit rng, ["", part, long_name, "k-1", "a, \"b\"", "a\nb"])
   } else {
     "K-{rng.below(20)}"
   }

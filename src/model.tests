@@ -444,7 +444,7 @@ fn is_rejected_whole(drawn: Sheet) -> Bool {
 // Returns the lines of the lot's statement, or none if it's rejected.
 fn modeled_in_sheet(lot_row: SheetRow, drawn: Sheet) -> List<Text>? {
   name = lot_row.name
-  if name == "" or name.upper_ascii() == "TOTAL" { return none }
+  if name == "" or name.upper_ascii().contains("TOTAL") { return none }
   if drawn.rows.count(other => other.name == name) > 1 { return none }
   if lot_row.garbled is some(column)
       and (column == "delivered" or Analysis.from_name(column) is not none) {
