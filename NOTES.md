@@ -22,7 +22,7 @@
     with none.
 12. A sheet's totals are the exact sums of its settled lots, and add up across as well as down.
 13. An empty or unreadable cell never counts as zero.
-14. No name in a sheet is paid twice, and nor is a row with no name, or one named `total`.
+14. No name in a sheet is paid twice, and nor is a row with no name, or with `total` in its name.
 15. `statement` gives a lot figures only if `batch` would, and gives it the same ones.
 16. A result that's given with `<` is never shown without it.
 17. It gets the same figures from a lot's file as from a sheet.

@@ -99,7 +99,10 @@ spreadsheet would run as a formula. The exit code is 4 if any lot is rejected, a
 gives each one's line, name and reasons.
 
 - **A lot is rejected** if `settle` would reject it, if its weight or a declared result is
-  unreadable, or if its name is empty, is `total` in any letter case, or is another row's too.
+  unreadable, or if its name is empty or is another row's too.
+- **A sum row is rejected** if its name has `total` anywhere in it, in any letter case, as `Subtotal`
+  and `Hill Estate Total` do. So is a real lot with such a name. A sum row under another name, such as
+  `Sum`, is taken for a lot, and is paid.
 - **The whole sheet is rejected,** with exit code 1 and no figures, if:
   - the contract is rejected;
   - it has no lots, its quoting is broken, or a row has more or fewer cells than the headings;
@@ -209,8 +212,8 @@ libraries.
   cell begins with `<`. An empty cell gives nothing. A lot is never settled if its weight has a `<`,
   or if its weight or a declared result is unreadable.
 - A lot whose cells were readable is settled if, and only if, it could be settled alone and its name
-  isn't empty, `total` or exactly another row's. So no name is paid twice. A settled lot has the
-  figures that it would get alone, in `batch` and in `statement`.
+  isn't empty or exactly another row's, and doesn't have `total` in it, in any letter case. So no name
+  is paid twice. A settled lot has the figures that it would get alone, in `batch` and in `statement`.
 - A settled lot's row shows its figures, with a column for each deduction and named weight in the
   contract's order. A rejected lot's row shows none.
 - Each total is the exact sum of its column over the settled lots. The deductions' totals add up to

@@ -152,7 +152,10 @@ fn outcome_of(checked: CheckedContract, entry: Entry, row_count: Int) -> Outcome
 
 fn name_fault(name: Str, row_count: Int) -> Text? {
   if name.is_empty() { return "it has no name" }
-  if name.lower_ascii() == total_name { return "a row with this name is taken for a sum row" }
+  if name.lower_ascii().contains(total_name) {
+    return "a row with this name is taken for a sum row"
+  }
+
   if row_count > 1 { return "{row_count} rows have this name" }
   none
 }

@@ -43,12 +43,12 @@ test "an unreadable result rejects its lot, even if no clause names it" {
     == ["s:2: lot 'A': for 'ash', expected a number such as 12 or 0.5, in %, but found 'n/a'"]
 }
 
-test "a row with no name, or a sum row, is never paid" {
-  total = each("total", "Total", "TOTAL", "tOtAl")
-  expect outcomes_in(",1,1,1\n {total} ,1,1,1\ntotals,1,1,1\n ,1,1,1") == [
+test "a row with no name, or with 'total' in it, is never paid" {
+  total = each("total", "Total", "TOTAL", "tOtAl", "totals", "Subtotal", "Hill Estate Total:")
+  expect outcomes_in(",1,1,1\n {total} ,1,1,1\nSum,1,1,1\n ,1,1,1") == [
     "s:2: lot '': it has no name",
     "s:3: lot '{total}': a row with this name is taken for a sum row",
-    "totals 1",
+    "Sum 1",
     "s:5: lot '': it has no name",
   ]
 }
