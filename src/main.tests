@@ -700,3 +700,49 @@ test "a sum row isn't paid, wherever its name has 'total'" with scenarios {
       == rejected(["a.csv:6: lot 'Grand Total': a row with this name is taken for a sum row"])
   })
 }
+
+const supplier_headings =
+  "lot,supplier,delivered (kg),foreign_matter (%),moisture (%)," + "volatile_oil (ml/100g)"
+
+test "a sheet with ditto marks gets no figures" with scenarios {
+  text = """
+    {supplier_headings}
+    A,Hill Estate,1000,2,13,2
+    B,",2000,2,13,2
+    C,",3000,1,12,2
+
+    """
+  with_tool(() => {
+    write_file("a.csv", text)
+    for command in ["batch contract a.csv", "statement contract a.csv B"] {
+      expect run_command(command)
+        == rejected(["a.csv:3: a lone quote joins this line to a later one: is it a ditto mark?"])
+    }
+  })
+}
+
+test "an address on two lines, or one cell like a heading, is still read" with scenarios {
+  text = """
+    {supplier_headings}
+    A,"Hill Estate, Block 2,
+    Kumily, Idukki, Kerala, India",1000,2,13,2
+    B,delivered (late),2000,2,13,2
+    lot,",",3000,1,12,2
+    D,"
+    Lake Farm, Block 1",500,1,12,1.9
+
+    """
+  stdout = """
+    {pepper_summary_headings}
+    A,settled,1000.00,10.00,990.00,11.25,978.75,0.00,21.25,978.75
+    B,settled,2000.00,20.00,1980.00,22.50,1957.50,0.00,42.50,1957.50
+    lot,settled,3000.00,0.00,3000.00,0.00,3000.00,0.00,0.00,3000.00
+    D,settled,500.00,0.00,500.00,0.00,500.00,2.50,2.50,497.50
+    total,4 of 4 settled,6500.00,30.00,6470.00,33.75,6436.25,2.50,66.25,6433.75
+
+    """
+  with_tool(() => {
+    write_file("a.csv", text)
+    expect run_command("batch contract a.csv") == CommandResult { stdout }
+  })
+}
