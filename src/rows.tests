@@ -1,3 +1,6 @@
+import random
+import ./cases { pick }
+
 fn problems_in(text: Str) -> List<Text> {
   _ = parse(text) catch rejected {
     return rejected.problems.map(found => found.describe("sheet"))
@@ -42,4 +45,59 @@ test "every row with more or fewer cells than the headings is reported" {
     "sheet:2: the row has 1 cell, but the sheet has 2 headings",
     "sheet:4: the row has 3 cells, but the sheet has 2 headings",
   ]
+}
+
+// This doesn't use the rule for ditto marks. A sheet that's typed with them may be rejected for any
+// reason, but if it's read, each of its lines has to be a row.
+test "no typed row is ever lost to ditto marks" {
+  var read_count = 0
+  for seed in 0..3000 {
+    var rng = random.new(u64(seed))
+    (width, height) = (2 + rng.below(4), 2 + rng.below(4))
+    lines = List.filled_by(1 + height, index => {
+      if index == 0 { return List.filled(width, "heading").join(",") }
+      cells = List.filled_by(width, _ => {
+        cell: Text = if rng.chance(0.2) { `"` } else { pick(edit rng, ["a", "1", ""]) }
+        pick(edit rng, ["", "", " ", "\t"]) + cell + pick(edit rng, ["", "", " ", "\t"])
+      })
+
+      cells.join(",")
+    })
+
+    text = lines.join(pick(edit rng, ["\n", "\r\n"]))
+    found = parse(text) catch _ { continue }
+    if text.has('"') { read_count += 1 }
+    for index, line in lines {
+      if line.has('a') or line.has('1') {
+        expect (text, found.any(row => row.line == index + 1)) == (text, true)
+      }
+    }
+  }
+
+  expect read_count > 0
+}
+
+const ditto_marks = "a lone quote joins this line to a later one: is it a ditto mark?"
+
+// Whether the quote at this offset of the sheet's text is all that's between its commas, on its
+// line.
+fn stands_alone(text: Str, at: Int) -> Bool {
+  line_before = text[..at].split('\n').last() else ""
+  line_after = text[at + 1..].cut('\n').0.trim_suffix("\r")
+  (line_before.split(',').last() else "").is_blank() and line_after.cut(',').0.is_blank()
+}
+
+test "a quoted cell is only rejected if it has a line break, a comma and two lone quotes" {
+  (before, line, after) = each(("", 1, ""), ("\"x\n\ny\", ", 3, "\t,z"))
+  parts: List<Text> = ["", ",", "\n", "\r\n", " ", "\t", "\u{a0}", "a", `""`]
+  for code in 0..parts.size.pow(4) {
+    inside = List.filled_by(4, at => parts[code / parts.size.pow(at) % parts.size]).join("")
+    text = "{before}\"{inside}\"{after}"
+    is_rejected = inside.has('\n')
+      and inside.has(',')
+      and stands_alone(text, before.size)
+      and stands_alone(text, before.size + inside.size + 1)
+    expected: List<Text> = if is_rejected { ["sheet:{line}: {ditto_marks}"] } else { [] }
+    expect (text, problems_in(text)) == (text, expected)
+  }
 }
