@@ -28,7 +28,7 @@
 17. It gets the same figures from a lot's file as from a sheet.
 18. It never counts as zero, as its limit or as any other one value. A lot is only settled if every
     value from zero up to the limit would give the same figures.
-19. No lot gets figures from a sheet with repeated headings.
+19. No lot gets figures from a sheet with repeated headings, or with a quoted cell between ditto marks.
 
 ## Other rules
 - One rejected deduction rejects the whole lot.
@@ -87,6 +87,7 @@
   have any number of cells.
 - A quote inside an unquoted cell is broken quoting, and so is a lone CR outside quotes. A sheet that
   isn't UTF-8 can't be read, and exits with 2.
+- In looking for ditto marks, a lone CR counts as a line break, since it could hide a lot too.
 - A heading is `NAME` or `NAME (UNIT)`, with any spaces around the parentheses. Any other, such as
   `moisture %` or `payable to`, is an ignored column. Only `lot` with no unit holds the names, so a
   result that the contract calls `lot` can have its own column, as in `lot (%)`.

@@ -112,6 +112,12 @@ gives each one's line, name and reasons.
   - `lot`, `delivered` or a declared result has two columns;
   - the heading of `delivered` or a declared result lacks the contract's unit;
   - a heading names `payable`, or one of the contract's weights or deductions.
+- **Ditto marks are broken quoting.** A lone `"` on two rows would make one cell of all between them.
+  So the sheet is rejected if a quoted cell holds both a line break and a comma, and each of its two
+  quotes stands alone: it has a comma, or a line's start or end, on each side, ignoring spaces and
+  tabs. That rejects a real cell too, if it has both and begins and ends with either. Every other
+  quoted cell is read as one, such as an address on two lines. So marks with other text beside them,
+  as in `" same`, can still hide a lot.
 
 `statement CONTRACT SHEET NAME` prints the line `Lot NAME`, an empty line, and then what `settle`
 would print for that lot. It exits with 1 if `batch` would reject that lot or the whole sheet, or if

@@ -84,7 +84,8 @@ const ditto_marks = "a lone quote joins this line to a later one: is it a ditto 
 fn stands_alone(text: Str, at: Int) -> Bool {
   line_before = text[..at].split('\n').last() else ""
   line_after = text[at + 1..].cut('\n').0.trim_suffix("\r")
-  (line_before.split(',').last() else "").is_blank() and line_after.cut(',').0.is_blank()
+  beside = (line_before.split(',').last() else "") + line_after.cut(',').0
+  beside.chars.all(c => c is ' ' | '\t')
 }
 
 test "a quoted cell is only rejected if it has a line break, a comma and two lone quotes" {
@@ -100,4 +101,9 @@ test "a quoted cell is only rejected if it has a line break, a comma and two lon
     expected: List<Text> = if is_rejected { ["sheet:{line}: {ditto_marks}"] } else { [] }
     expect (text, problems_in(text)) == (text, expected)
   }
+}
+
+test "ditto marks can't hide a row behind a lone CR either" {
+  rows = each("\",1\r\",2", "1,\"\r2,\"")
+  expect problems_in("a,b\n{rows}") == ["sheet:2: {ditto_marks}"]
 }
