@@ -746,3 +746,26 @@ test "an address on two lines, or one cell like a heading, is still read" with s
     expect run_command("batch contract a.csv") == CommandResult { stdout }
   })
 }
+
+test "every command rejects a contract with a clause that can never apply" with scenarios {
+  conditions = each("moisture > 14% and moisture <= 12%", "moisture > 120%")
+  terms = """
+    round to 0.01 kg half_up
+    result moisture in %
+    deduct damp = 1% of delivered when moisture > 12%
+    deduct wet = 2% of delivered when {conditions}
+    """
+  with_sheet(mixed_sheet, () => {
+    write_file("contract", terms)
+    for command in [
+      "check contract",
+      "settle contract lot",
+      "batch contract a.csv",
+      "statement contract a.csv K-1",
+    ] {
+      expect run_command(command) == rejected([
+        "contract:4: the clause can never apply: no value of 'moisture' meets its conditions",
+      ])
+    }
+  })
+}
