@@ -126,7 +126,7 @@ fn draw_lines(edit rng: Rng) -> List<Line> {
     source = if rng.chance(0.02) { "n{rng.below(10)}" } else { pick(edit rng, weights) }
     if deductions.is_empty() or rng.chance(0.6) {
       rate = draw_rate(edit rng, rng.below(4))
-      conditions = List.filled_by(pick(edit rng, [1, 1, 2, 3]), _ => draw_condition(edit rng))
+      conditions = draw_conditions(edit rng)
       lines.push(:clause(Clause { name, rate, basis: source, conditions }))
       deductions.push(name)
     } else {
@@ -140,11 +140,38 @@ fn draw_lines(edit rng: Rng) -> List<Line> {
   lines
 }
 
+// Most that can never apply are drawn again, or few contracts would pass.
+fn draw_conditions(edit rng: Rng) -> List<Condition> {
+  count = pick(edit rng, [1, 1, 2, 3])
+  loop {
+    conditions = List.filled_by(count, _ => draw_condition(edit rng))
+    if can_apply(conditions) or rng.chance(0.1) { return conditions }
+  }
+}
+
+// Tries zero, each threshold and a number just above it, all in units of the fourth place. Drawn
+// numbers have at most three, so no other value could do better.
+pub fn can_apply(conditions: [Condition]) -> Bool {
+  Analysis.all.all(analysis => {
+    own = conditions.filter(condition => condition.analysis == analysis)
+    thresholds = own.map(it => it.threshold.digits * 10.pow(4 - it.threshold.places))
+    ([0] + thresholds).flat_map(value => [value, value + 1]).any(value => {
+      var meets_all = analysis.unit != "%" or value <= 100_0000
+      for at, condition in own {
+        relation = ["<", "=", ">"][(value - thresholds[at]).sign() + 1]
+        if not condition.comparison.symbol.contains(relation) { meets_all = false }
+      }
+
+      meets_all
+    })
+  })
+}
+
 fn draw_condition(edit rng: Rng) -> Condition {
   Condition {
     analysis: pick(edit rng, Analysis.all),
     comparison: pick(edit rng, Comparison.all),
-    threshold: draw_level(edit rng),
+    threshold: if rng.chance(0.05) { draw_near_hundred(edit rng) } else { draw_level(edit rng) },
   }
 }
 

@@ -1,5 +1,5 @@
 import random { Rng }
-import ./cases { pick }
+import ./cases { Analysis, Comparison, Condition, Number, pick }
 
 // The lines that a test adds begin at line 5.
 fn problems_in(lines: [Str]) -> List<Text> {
@@ -210,6 +210,34 @@ test "a plain number can't meet a percentage or be the rate, however each is bui
 
       // As a part of a percentage, a plain number is fine.
       expect (rate, problems_in_rate("{rate} * 1%")) == (rate, mixed)
+    }
+  }
+}
+
+fn problems_in_conditions(conditions: Str) -> List<Text> {
+  problems_in(["deduct b = 1% of delivered when {conditions}"])
+}
+
+fn never_applies(name: Str) -> List<Text> {
+  ["c:5: the clause can never apply: no value of '{name}' meets its conditions"]
+}
+
+test "a clause is rejected if, and only if, no value meets its conditions" {
+  (analysis, name, unit) = each((Analysis.moisture, "wet", "%"), (Analysis.oil, "oil", "ml"))
+  var all = List<Condition>()
+  for (digits, places) in [(0, 0), (12, 0), (1200, 2), (12001, 3), (100, 0), (100001, 3)] {
+    for comparison in Comparison.all {
+      all.push(Condition { analysis, comparison, threshold: Number { digits, places } })
+    }
+  }
+
+  for first in all {
+    for second in all {
+      text = [first, second]
+        .map(it => "{name} {it.comparison.symbol} {it.threshold.with_unit(unit)}")
+        .join(" and ")
+      expected = if cases.can_apply([first, second]) { [] } else { never_applies(name) }
+      expect (text, problems_in_conditions(text)) == (text, expected)
     }
   }
 }

@@ -24,6 +24,7 @@ table Reason          | words: Str {
   subtracted_twice    | "subtracted"
   mixed_scales        | "mixes a percentage"
   plain_rate          | "is a plain number"
+  never_applies       | "can never apply"
   result_above_whole  | "can't be above 100%"
   wrong_unit          | "but the lot"
   given_by_lot        | "the lot can't give it"
@@ -155,7 +156,9 @@ fn check_names(case: Case) {
       :clause(clause) => match scale_of(clause.rate) {
         none => fail Fault { line: first_line + at, reason: :mixed_scales }
         some(:plain) => fail Fault { line: first_line + at, reason: :plain_rate }
-        some(:percentage | :ratio) => {}
+        some(:percentage | :ratio) => if not cases.can_apply(clause.conditions) {
+          fail Fault { line: first_line + at, reason: :never_applies }
+        }
       }
       :weight(weight) => {
         all = earlier + weight.less

@@ -1,7 +1,8 @@
 // What it means for a contract to be sound. This is only for claims: checks.stet does the checking.
 import ./checks { payable_name }
-import ./contract { Deduction, Definition, Meaning, Remainder }
-import ./formula { scales_after }
+import ./contract { Condition, Deduction, Definition, Meaning, Remainder }
+import ./formula { scales_after, value_of }
+import ./fraction { Ratio }
 import ./lot { delivered_name }
 import ./quantity { percent }
 
@@ -20,8 +21,8 @@ pub spec fn is_sound_at(definition: Definition, definitions: [Definition], at: I
     }
 }
 
-// Its basis and its lab results are defined above it, its rate is a percentage or a ratio, and each
-// threshold is in its result's unit.
+// Its basis and its lab results are defined above it, its rate is a percentage or a ratio, each
+// threshold is in its result's unit, and it can apply.
 pub spec fn is_sound_deduction(deduction: Deduction, definitions: [Definition], at: Int) -> Bool {
   names_weight(deduction.basis, definitions, at)
     and (every term in deduction.rate.terms {
@@ -30,8 +31,35 @@ pub spec fn is_sound_deduction(deduction: Deduction, definitions: [Definition], 
     and scales_after(deduction.rate.terms, name => unit_above(name, definitions, at) == percent)
         ?.last()
       is some(:percentage | :either)
-    and every condition in deduction.conditions {
+    and (every condition in deduction.conditions {
       unit_above(condition.result_name, definitions, at) == condition.threshold.unit
+    })
+    and every condition in deduction.conditions {
+      can_be_met(condition.result_name, deduction.conditions)
+    }
+}
+
+// Some value of the named result meets all of the conditions on it.
+pub spec fn can_be_met(name: Str, conditions: [Condition]) -> Bool {
+  any value: Ratio { meets_all(value, name, conditions) }
+}
+
+pub spec fn meets_all(value: Ratio, name: Str, conditions: [Condition]) -> Bool {
+  value.bottom > 0 and value.top >= 0 and every condition in conditions {
+    if condition.result_name == name { meets(value, condition) }
+  }
+}
+
+// No percentage above 100 meets anything, since no lot can have one.
+pub spec fn meets(value: Ratio, condition: Condition) -> Bool {
+  threshold = value_of(condition.threshold)
+  excess = value.top * threshold.bottom - threshold.top * value.bottom
+  (condition.threshold.unit != percent or value.top <= value.bottom)
+    and match condition.comparison {
+      :above => excess > 0
+      :at_least => excess >= 0
+      :below => excess < 0
+      :at_most => excess <= 0
     }
 }
 
