@@ -29,6 +29,8 @@
 18. It never counts as zero, as its limit or as any other one value. A lot is only settled if every
     value from zero up to the limit would give the same figures.
 19. No lot gets figures from a sheet with repeated headings, or with a quoted cell between ditto marks.
+20. In a contract that passes, each clause's conditions can all be met, and no contract is rejected as
+    impossible if they can.
 
 ## Other rules
 - One rejected deduction rejects the whole lot.
@@ -60,6 +62,8 @@
 - A lot is rejected if a result that the contract declares in `%` is above 100%, even if no clause
   names it. Exactly 100% passes. Results in other units, undeclared results and thresholds have no
   such limit.
+- Whether a clause can apply is judged for each result by itself, so `stones > 60% and moisture > 60%`
+  passes. If several results fail, the message has the first that the clause's conditions name.
 - A rate can't name a weight or a deduction, so there are no flat deductions and no second basis.
 - A rate that adds, subtracts or takes the `min` or `max` of a percentage and a plain number, as
   `100 - moisture` does, is rejected as a forgotten `%`. A ratio may meet either. A product is a
@@ -78,10 +82,10 @@
 - A line ends with LF or CR LF. A comment that goes on after any other line break, such as a lone
   CR, is rejected, since it could hide a clause.
 - Parentheses nest at most 200 deep.
-- Problems are reported in stages: the contract's syntax, its names, the lot's syntax, the lot's fit
-  to the contract, and the arithmetic. Only the first stage that finds any is reported, and the last
-  stops at its first. The fourth reports all of these together: missing results, wrong units, results
-  above 100% and figures that the contract works out.
+- Problems are reported in stages: the contract's syntax, its names and clauses, the lot's syntax, the
+  lot's fit to the contract, and the arithmetic. Only the first stage that finds any is reported, and
+  the last stops at its first. The fourth reports all of these together: missing results, wrong units,
+  results above 100% and figures that the contract works out.
 - The spaces that are ignored around a cell's text include tabs, line breaks and no-break spaces
   inside its quotes, and spaces and tabs outside them. Empty rows may come before the headings, and
   have any number of cells.

@@ -157,7 +157,10 @@ Each statement takes one line, and a name has to be defined above the lines that
   Nothing in a contract shows that `(moisture - 12%) / 88` is a slip for `/ 88%`, so it passes, and
   deducts a hundredth of what was meant. The `3` in `min(oil / 2, 3) * 50%` isn't questioned either.
 - A **condition** compares a result with a threshold, by `>`, `>=`, `<` or `<=`. Join several with
-  `and` to make a band, as in `moisture > 12% and moisture <= 14%`.
+  `and` to make a band, as in `moisture > 12% and moisture <= 14%`. Clauses that overlap both deduct.
+- A **clause that can never apply** rejects the contract. A result can be any number from zero up, or
+  from 0 to 100% if it's declared in `%`. So `< 0%`, `> 100%` and `> 12% and <= 12%` are rejected,
+  while `<= 0%`, `>= 100%`, `<= 120%` and `>= 12% and <= 12%` pass.
 - **Arithmetic** is exact, with any number of digits. Only a finished deduction is rounded, and
   later weights use that rounded figure. The payable weight is the delivered weight less every
   deduction.
@@ -176,6 +179,8 @@ libraries.
   thing. Each threshold is in its result's unit, and no deduction comes off a weight twice.
 - No rate in it is a plain number, or mixes one with a percentage, as NOTES.md defines those.
   Every rate has a division in it, or something that is in `%`.
+- Each clause can apply: every result that its conditions name has a value that meets all of those on
+  it. That value is from zero up, and is at most 100% if the result is in `%`.
 - A contract that meets those rules, and doesn't define `delivered` or `payable`, is never rejected.
 
 **Proved of every lot that's settled** (`is_settlement_of` in src/settlement.stet has the rules)

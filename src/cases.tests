@@ -130,7 +130,8 @@ fn draw_lines(edit rng: Rng) -> List<Line> {
       lines.push(:clause(Clause { name, rate, basis: source, conditions }))
       deductions.push(name)
     } else {
-      var less = rng.sample(deductions, min(rng.below(4), deductions.size))
+      count = pick(edit rng, [0, 0, 1, 1, 1, 2, 3])
+      var less = rng.sample(deductions, min(count, deductions.size))
       if rng.chance(0.02) { less.push(pick(edit rng, deductions)) }
       lines.push(:weight(Weight { name, start: source, less }))
       weights.push(name)
@@ -145,7 +146,7 @@ fn draw_conditions(edit rng: Rng) -> List<Condition> {
   count = pick(edit rng, [1, 1, 2, 3])
   loop {
     conditions = List.filled_by(count, _ => draw_condition(edit rng))
-    if can_apply(conditions) or rng.chance(0.1) { return conditions }
+    if can_apply(conditions) or rng.chance(0.02) { return conditions }
   }
 }
 

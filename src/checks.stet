@@ -1,4 +1,5 @@
 // The checks that a contract has to pass whatever the lot.
+import ./band
 import ./contract { Contract, Deduction, Definition, Meaning, Remainder }
 import ./formula
 import ./lot { delivered_name }
@@ -147,6 +148,12 @@ fn Scope.check_deduction(self, deduction: Deduction) {
       fail Mistake {
         message: "'{name}' is in {unit}, but is compared with {condition.threshold.text()}",
       }
+    }
+  }
+
+  if band.unmeetable_result(deduction.conditions) is some(name) {
+    fail Mistake {
+      message: "the clause can never apply: no value of '{name}' meets its conditions",
     }
   }
 }

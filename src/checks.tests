@@ -241,3 +241,30 @@ test "a clause is rejected if, and only if, no value meets its conditions" {
     }
   }
 }
+
+test "a result is from zero up, and at most 100 only if it's in %" {
+  for conditions in ["wet < 0%", "wet > 100%", "wet >= 100.01%", "wet > 12% and wet <= 12%"] {
+    expect problems_in_conditions(conditions) == never_applies("wet")
+  }
+
+  for conditions in [
+    "wet <= 0%",
+    "wet >= 100%",
+    "wet <= 120%",
+    "wet >= 12% and wet <= 12%",
+    "wet > 12% and wet < 12.000000000000000000000001%",
+    "oil > 120 ml",
+  ] {
+    expect problems_in_conditions(conditions) == []
+  }
+}
+
+test "each result's conditions are taken together, and apart from the others'" {
+  expect problems_in_conditions("wet > 14% and oil < 0.1 ml") == []
+  expect problems_in_conditions("oil > 2 ml and wet > 1% and oil > 1 ml and oil <= 2 ml")
+    == never_applies("oil")
+}
+
+test "a threshold in the wrong unit is reported as that" {
+  expect problems_in_conditions("oil > 120%") == ["c:5: 'oil' is in ml, but is compared with 120%"]
+}

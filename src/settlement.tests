@@ -7,10 +7,12 @@ fn outcome(
   wet: Str = "14",
   rounding: Str = "0.1 kg half_up",
 ) -> Text {
-  checked =
-    checks.check(contract.parse("round to {rounding}\nresult wet in %\n{clauses.join("\n")}"))
+  terms = contract.parse("round to {rounding}\nresult wet in %\n{clauses.join("\n")}")
   measured = lot.parse("delivered = {delivered} kg" + if wet == "" { "" } else { "\nwet = {wet}%" })
-  settled = settle(checked, measured) catch rejected { return rejected.problems[0].describe("c") }
+  settled = settle(checks.check(terms), measured) catch rejected {
+    return rejected.problems[0].describe("c")
+  }
+
   var amounts = List<Integer>()
   for figure in settled.figures {
     match figure {
@@ -99,10 +101,11 @@ test "a deduction that makes no sense is rejected, and never capped" {
 
 test "a limit only decides a condition if all the values below it agree" {
   (yes, no, open) = ("10.0 990.0", "0.0 1000.0", "open")
+  impossible = "c:3: the clause can never apply: no value of 'wet' meets its conditions"
   for (symbol, words, at_zero, under, on, over) in [
     (">", "above", open, open, no, no),
     (">=", "at least", yes, open, no, no),
-    ("<", "below", no, open, yes, yes),
+    ("<", "below", impossible, open, yes, yes),
     ("<=", "at most", open, open, yes, yes),
   ] {
     for (threshold, expected) in [
