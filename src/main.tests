@@ -769,3 +769,69 @@ test "every command rejects a contract with a clause that can never apply" with 
     }
   })
 }
+
+test "a contract and a lot may have no-break spaces, and clauses that only just apply"
+    with scenarios {
+  terms = """
+    round to 0.01 kg half_up
+    result moisture in %
+    result density in g/l
+    result stones in %
+    deduct exact = 1% of delivered when moisture >=\u{a0}12\u{a0}% and moisture <= 12%
+    deduct damp = 2% of delivered when moisture >= 12% and moisture <= 120%
+    deduct water = 100% of delivered when moisture >= 100%
+    deduct heavy = 0.5% of delivered when density > 550 g/l and stones < 1% and moisture > 2%
+    deduct dry = 1% of delivered when moisture <= 0%
+    """
+  pasted = """
+    delivered = 12500\u{a0}kg
+    moisture = 12\u{202f}%
+    density = 600 g/l
+    stones = <\u{a0}0.1%
+    """
+  stdout = """
+                    deducted kg  weight kg
+    delivered                     12500.00
+    exact                125.00             1% of delivered, as moisture 12% is at least 12% and moisture 12% is at most 12%
+    damp                 250.00             2% of delivered, as moisture 12% is at least 12% and moisture 12% is at most 120%
+    water                  0.00             none of delivered, as moisture 12% is not at least 100%
+    heavy                 62.50             0.5% of delivered, as density 600 g/l is above 550 g/l and stones <0.1% is below 1% and moisture 12% is above 2%
+    dry                    0.00             none of delivered, as moisture 12% is not at most 0%
+    total deducted       437.50
+    payable                       12062.50
+
+    Each deduction is rounded to a multiple of 0.01 kg, to the nearest, with halves going up.
+
+    """
+  with_tool(() => {
+    write_file("contract", terms)
+    write_file("lot", pasted)
+    expect run_command("settle contract lot") == CommandResult { stdout }
+  })
+}
+
+test "a cell's number may have no-break spaces beside it, but not inside it" with scenarios {
+  text = """
+    {pepper_headings}
+    K-1,12500\u{a0}kg,2.1,13.5\u{202f}%,2.4
+    K-2,1000,<\u{a0}0.1\u{a0}%,13,2
+    K-3,1\u{a0}000,2,13,2
+
+    """
+  stdout = """
+    {pepper_summary_headings}
+    K-1,settled,12500.00,137.50,12362.50,210.72,12151.78,0.00,348.22,12151.78
+    K-2,settled,1000.00,0.00,1000.00,11.36,988.64,0.00,11.36,988.64
+    K-3,rejected,,,,,,,,
+    total,2 of 3 settled,13500.00,137.50,13362.50,222.08,13140.42,0.00,359.58,13140.42
+
+    """
+  stderr = """
+    a.csv:4: lot 'K-3': for 'delivered', expected a number such as 12 or 0.5, in kg, but found '1 000'
+
+    """
+  with_tool(() => {
+    write_file("a.csv", text)
+    expect run_command("batch contract a.csv") == CommandResult { exit_code: 4, stdout, stderr }
+  })
+}
