@@ -548,6 +548,24 @@ test "they agree on sheets with results below a limit, which are often settled" 
   expect settled_count > 100
 }
 
+// Makes about half of the spaces no-break ones.
+fn pasted(text: Str, edit rng: random.Rng) -> Text {
+  var changed = ""
+  for c in text.chars {
+    changed.push_char(if c == ' ' { cases.pick(edit rng, [c, c, '\u{a0}', '\u{202f}']) } else { c })
+  }
+
+  changed
+}
+
+test "a contract or a lot is read the same whichever spaces it has" (seed: u64) {
+  var rng = random.new(seed)
+  case = cases.draw(seed).with_limits(seed)
+  (terms, results) = (case.contract_text(), case.lot_text())
+  expect contract.parse(pasted(terms, edit rng)) == contract.parse(terms)
+  expect lot.parse(pasted(results, edit rng)) == lot.parse(results)
+}
+
 // Gives the lines at which the whole sheet is rejected.
 fn lines_rejected(text: Str, checked: checks.CheckedContract) -> List<Int?> {
   _ = sheet.parse(text, checked) catch rejected {

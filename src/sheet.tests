@@ -107,6 +107,17 @@ test "a result's cell is read just as a lot's file would read it" {
   }
 }
 
+test "a weight or a result is read the same whichever spaces it has, and a name is kept" {
+  space = each("\u{a0}", "\u{202f}", " \u{202f}\u{a0}")
+  number = each("", " ", "<", "< ") + each("0.1", "1 000", "1 .5", "0", "")
+  gap = each("", " ")
+  (weight, wet, oil) = ("{number}{gap}kg", "{number}{gap}%{gap}", "{number}{gap}ml/100g")
+  plain = " ".repeat(space.char_count())
+  expect reading_of(weight.replace(" ", space), wet.replace(" ", space), oil.replace(" ", space))
+    == reading_of(weight.replace(" ", plain), wet.replace(" ", plain), oil.replace(" ", plain))
+  expect entries_in("{heading_row}\n,1,K{space}1,1,1")[0].name == "K{space}1"
+}
+
 test "a sheet needs a lot" {
   expect entries_in(each("", "\u{feff}", heading_row, "{heading_row}\n,,,,\n")) fails Rejected {
     problems: [Problem { line: none, message: "the sheet has no lots" }],
