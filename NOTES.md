@@ -87,8 +87,8 @@
   the last stops at its first. The fourth reports all of these together: missing results, wrong units,
   results above 100% and figures that the contract works out.
 - The spaces that are ignored around a cell's text include tabs, line breaks and no-break spaces
-  inside its quotes, and spaces and tabs outside them. Empty rows may come before the headings, and
-  have any number of cells.
+  inside its quotes, and spaces and tabs outside them. A no-break space outside them is broken
+  quoting, in any column. Empty rows may come before the headings, and have any number of cells.
 - A quote inside an unquoted cell is broken quoting, and so is a lone CR outside quotes. A sheet that
   isn't UTF-8 can't be read, and exits with 2.
 - In looking for ditto marks, a lone CR counts as a line break, since it could hide a lot too.

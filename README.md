@@ -37,7 +37,8 @@ A rejection prints no figures, only lines like
 Give the delivered weight and each lab result on a line of its own, with its unit. Leave out a
 result that you don't have. A lot is rejected if it gives a figure that the contract works out, such
 as `cleaned` or `payable`, or if a result that the contract declares in `%` is above 100%. In both
-kinds of file, `#` begins a comment.
+kinds of file, `#` begins a comment, and a no-break space (U+00A0 or U+202F) is an ordinary one. So it
+is in a sheet's weights and results. No kind of space may come inside a number, as in `1 000`.
 
 ```
 delivered = 12500 kg

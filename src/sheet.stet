@@ -7,6 +7,7 @@ import ./numeral { Numeral, units_in }
 import ./problem { Problem, Rejected }
 import ./quantity { Quantity }
 import ./rows { Row }
+import ./syntax { with_plain_spaces }
 
 // A lot's row, which begins on `line`.
 pub data Entry { line: Int, name: Text, reading: Reading }
@@ -31,12 +32,17 @@ spec fn is_read_from(given: Measurement?, cell: Str, unit: Str) -> Bool {
   }
 }
 
+// A no-break space counts as an ordinary one.
+spec fn text_in(cells: [Text], column: Column) -> Text? {
+  (try cells.get(column.at)).replace("\u{a0}", " ").replace("\u{202f}", " ")
+}
+
 // The lot has what its cells give, and nothing else.
 spec fn is_lot_in(lot: Lot, cells: [Text], columns: Map<Text, Column>) -> Bool {
   columns.has(delivered_name)
     and (every name, _ in lot.results { name != delivered_name and columns.has(name) })
     and every name, column in columns {
-      cells.get(column.at) is some(cell)
+      text_in(cells, column) is some(cell)
         and if name == delivered_name {
           cell != ""
             and not cell.starts_with("<")
@@ -89,11 +95,11 @@ fn read_lot(cells: [Text], columns: Map<Text, Column>) -> Reading {
     invariant values.get(delivered_name)?.is_limit != true
     invariant every other, done in columns {
       if reasons.is_empty() and not _rest.has(other) {
-        cells.get(done.at) is some(text) and is_read_from(values.get(other), text, done.unit)
+        text_in(cells, done) is some(text) and is_read_from(values.get(other), text, done.unit)
       }
     }
 
-    cell = cells[column.at]
+    cell = with_plain_spaces(cells[column.at])
     if cell.is_empty() {
       if name == delivered_name { reasons.push("the delivered weight isn't given") }
     } else if read_cell(cell, column.unit) is some(measured)

@@ -95,9 +95,7 @@ test "a result's cell is read just as a lot's file would read it" {
   cell = each("", "<", "<=", ">")
     + each("", " ", "\t", "\u{a0}")
     + each("0", "0.0", "0.10", "1,5", "5.", "x")
-  from_file: Lot? = lot.parse("delivered = 1 kg\nwet = {cell.trim_prefix("\u{a0}")}%") catch _ {
-    none
-  }
+  from_file: Lot? = lot.parse("delivered = 1 kg\nwet = {cell}%") catch _ { none }
 
   reading = reading_of("1", cell + each("", " %"), "")
   if from_file is some(measured) {

@@ -20,7 +20,7 @@ const keywords: List<Text> = [
 // consume the whole line. A mistake doesn't stop the later lines from being read.
 pub fn read_lines(text: Str, read_line: fn(edit Scanner, Int) fails Mistake) {
   var problems = List<Problem>()
-  for index, line in text.trim_prefix("\u{feff}").lines() {
+  for index, line in with_plain_spaces(text.trim_prefix("\u{feff}")).lines() {
     var input = scan.new(line, scan.Comments { line: "#" })
     {
       check_comment(line)
@@ -34,6 +34,9 @@ pub fn read_lines(text: Str, read_line: fn(edit Scanner, Int) fails Mistake) {
 
   if not problems.is_empty() { fail Rejected { problems } }
 }
+
+// Text that's pasted from a certificate often has no-break spaces, which look like any other.
+pub fn with_plain_spaces(text: Str) -> Text { text.replace("\u{a0}", " ").replace("\u{202f}", " ") }
 
 // Some editors start a new line at these characters and others don't. What follows one in a comment
 // may look like a clause to its author, so it can't be ignored.
