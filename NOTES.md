@@ -1,10 +1,7 @@
 # Notes
 
 ## Open questions about the spec
-- What should a lot be paid if a result that's given with `<` leaves a clause open? `<2%` may or may
-  not be above 1%, and `<0.5` gives `(2.0 - oil) * 5%` no one value. Taking zero, the limit or half of
-  it would be a guess that could break rules 4 and 5, so the lot is rejected. Should a contract be
-  able to say what such a result counts as?
+None.
 
 ## Rules that must always hold
 1. The printed deductions add up to exactly the delivered weight less the payable weight.
@@ -44,6 +41,7 @@
   refused, and so is `min(1,5)`: put a space after its comma.
 - Only a lab result may have `<` before its number, which then can't be zero. The true value may be
   zero, but not the limit. So `<1%` is below 1% and at least 0%, and may or may not be above 0%.
+- A contract can't say what a result that's given with `<` counts as.
 - A clause deducts nothing if one of its conditions fails for every value below the limit, and the
   statement shows the first that does. Failing that, the lot is rejected if a condition holds for
   only some of those values, even if the rate would be 0%.

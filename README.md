@@ -240,9 +240,9 @@ libraries.
 - That no lot is lost or changed between being read and being settled.
 - Splitting a sheet into rows and cells, finding its columns, and that no good cell is taken for an
   unreadable one.
-- Every reason for rejecting a whole sheet. That includes a heading in the wrong unit, such as
-  `delivered (lb)`, and one that the contract works out, such as `cleaned (kg)`. The proofs take each
-  column to be in the contract's unit.
+- Every reason for rejecting a whole sheet. That includes repeated headings, ditto marks, a heading in
+  the wrong unit, such as `delivered (lb)`, and one that the contract works out, such as
+  `cleaned (kg)`. The proofs take each column to be in the contract's unit.
 - That a result with `<` is read alike from a lot's file and from a sheet, and that every statement
   and rejection shows it with its `<`.
 - Writing `batch`'s table as comma-separated text, with every row and the right quotes. Its headings
