@@ -36,7 +36,13 @@ pub fn read_lines(text: Str, read_line: fn(edit Scanner, Int) fails Mistake) {
 }
 
 // Text that's pasted from a certificate often has no-break spaces, which look like any other.
-pub fn with_plain_spaces(text: Str) -> Text { text.replace("\u{a0}", " ").replace("\u{202f}", " ") }
+pub fn with_plain_spaces(text: Str) -> Text {
+  claim result == text.replace("\u{a0}", " ").replace("\u{202f}", " ")
+
+  // A sheet may have millions of cells, and nearly all of them need no search.
+  if text.is_ascii() { return text }
+  text.replace("\u{a0}", " ").replace("\u{202f}", " ")
+}
 
 // Some editors start a new line at these characters and others don't. What follows one in a comment
 // may look like a clause to its author, so it can't be ignored.
