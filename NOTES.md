@@ -52,11 +52,13 @@ None.
 - A name is ASCII letters, digits and `_`, begins with a letter, and is case-sensitive. It has one
   meaning. `delivered`, `payable`, `round`, `result`, `deduct`, `weight`, `of`, `when`, `and`, `min`
   and `max` can't be defined.
-- A unit is `%`, or a word of letters, digits and `/` that begins with a letter. Units have to be
-  spelled alike, and are never converted.
+- A unit is `%`, or a word of letters, digits and `/` that begins with a letter. It can't be a
+  keyword, such as `min`, or have a vowel sign, as `किलो` does. Units have to be spelled alike, and
+  are never converted.
 - A lot may lack the results that no clause names. It can't give a name twice.
 - A lot that gives `payable`, or the name of one of the contract's weights or deductions, is rejected,
-  whatever the value and unit. Any other name that the contract doesn't declare is ignored.
+  whatever the value and unit. Any other name that the contract doesn't declare is ignored, but it
+  still needs a number and a unit, so `ph = 5.5` rejects the lot.
 - A lot is rejected if a result that the contract declares in `%` is above 100%, even if no clause
   names it. Exactly 100% passes. Results in other units, undeclared results and thresholds have no
   such limit.
@@ -93,6 +95,8 @@ None.
 - A heading is `NAME` or `NAME (UNIT)`, with any spaces around the parentheses. Any other, such as
   `moisture %` or `payable to`, is an ignored column. Only `lot` with no unit holds the names, so a
   result that the contract calls `lot` can have its own column, as in `lot (%)`.
+- Any words in parentheses at a heading's end count as its unit. So an extra column
+  `delivered (by whom)` or `cleaning (done by)` rejects a pepper sheet.
 - `#` doesn't begin a comment in a sheet, so `#N/A` is unreadable and not empty.
 - Lots' names are compared after their spaces are dropped, and are case-sensitive. `statement` takes
   NAME exactly as `batch` lists it, without the quotes.

@@ -155,6 +155,7 @@ Each statement takes one line, and a name has to be defined above the lines that
   Any other number counts as it's written.
 - A **forgotten `%`** is caught if the rate is a plain number, as `0.5` is, or mixes one with a
   percentage, as `moisture - 12` does. For a result in g/100g, write `stones * 1%` or `stones / 100`.
+  Don't copy those for a result in `%`, where they pass and deduct a hundredth of what was meant.
   Nothing in a contract shows that `(moisture - 12%) / 88` is a slip for `/ 88%`, so it passes, and
   deducts a hundredth of what was meant. The `3` in `min(oil / 2, 3) * 50%` isn't questioned either.
 - A **condition** compares a result with a threshold, by `>`, `>=`, `<` or `<=`. Join several with
