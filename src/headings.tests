@@ -78,3 +78,14 @@ test "a contract can call a result 'lot', but a sheet can't be used if that's a 
   expect problems_in(needed, "weight lot = delivered")
     == ["sheet:2: 'lot' is worked out by the contract, so the sheet can't give it"]
 }
+
+test "each heading's mistake comes first, in order, and then those of the names and what's missing" {
+  expect problems_in("lot,lot,wet,dried,lot,wet (%)") == [
+    "sheet:2: the heading 'wet' has to be 'wet (%)'",
+    "sheet:2: 'dried' is worked out by the contract, so the sheet can't give it",
+    "sheet:2: 'wet' has more than one column",
+    "sheet:2: 'lot' has more than one column",
+    "sheet:2: there's no column 'delivered (lb)'",
+    "sheet:2: there's no column 'oil (ml/100g)'",
+  ]
+}

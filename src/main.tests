@@ -835,3 +835,113 @@ test "a cell's number may have no-break spaces beside it, but not inside it" wit
     expect run_command("batch contract a.csv") == CommandResult { exit_code: 4, stdout, stderr }
   })
 }
+
+test "bands that share an edge both deduct, and '* 1%' takes a hundredth of a percentage"
+    with scenarios {
+  terms = """
+    round to 1 kg half_even
+    result moisture in %
+    deduct damp = 1% of delivered when moisture >= 12% and moisture <= 13.5%
+    deduct wet = 3% of delivered when moisture >= 13.5%
+    deduct slip = (moisture - 12%) * 1% of delivered when moisture > 12%
+    """
+  stdout = """
+                    deducted kg  weight kg
+    delivered                        12450
+    damp                    124             1% of delivered, as moisture 13.5% is at least 12% and moisture 13.5% is at most 13.5%
+    wet                     374             3% of delivered, as moisture 13.5% is at least 13.5%
+    slip                      2             0.015% of delivered, as moisture 13.5% is above 12%
+    total deducted          500
+    payable                          11950
+
+    Each deduction is rounded to a multiple of 1 kg, to the nearest, with halves going to the even multiple.
+
+    """
+  with_tool(() => {
+    write_file("contract", terms)
+    write_file("lot", "delivered = 12450 kg\nmoisture = 13.5%\n")
+    expect run_command("settle contract lot") == CommandResult { stdout }
+  })
+}
+
+test "a row named 'Sum' and names that differ in case are paid, and 'total deducted' is ignored"
+    with scenarios {
+  terms = """
+    round to 0.5 lb half_down
+    result moisture in %
+    deduct drying = moisture - 12% of delivered when moisture > 12%
+    """
+  text = """
+    lot,delivered (lb),moisture (%),total deducted (lb)
+    K-1,1025,13,200
+    k-1,1026,13,
+    Sum,2051,13,200
+
+    """
+  stdout = """
+    lot,status,delivered (lb),drying (lb),total deducted (lb),payable (lb)
+    K-1,settled,1025.0,10.0,10.0,1015.0
+    k-1,settled,1026.0,10.5,10.5,1015.5
+    Sum,settled,2051.0,20.5,20.5,2030.5
+    total,3 of 3 settled,4102.0,41.0,41.0,4061.0
+
+    """
+  with_sheet(text, () => {
+    write_file("contract", terms)
+    expect run_command("batch contract a.csv") == CommandResult { stdout }
+  })
+}
+
+test "a deduction that states no basis is rejected" with scenarios {
+  with_tool(() => {
+    write_file("contract", pepper_contract.replace(" of cleaned", ""))
+    expect run_command("check contract") == rejected([
+      "contract:11: deduction 'drying' states no basis: follow its rate with 'of delivered', or with"
+        + " 'of' and a weight defined above",
+    ])
+  })
+}
+
+test "no lot is settled on a basis that's defined later" with scenarios {
+  with_tool(() => {
+    write_file("contract", pepper_contract.replace("of cleaned", "of dried"))
+    expect run_command("settle contract lot")
+      == rejected(["contract:11: the basis 'dried' is defined later, on line 12"])
+  })
+}
+
+test "a missing result is reported at each basis that depends on it" with scenarios {
+  with_tool(() => {
+    write_file("lot", "delivered = 12500 kg\nmoisture = 13.5%\nvolatile_oil = 2.4 ml/100g\n")
+    expect run_command("settle contract lot") == rejected([
+      "contract:8: deduction 'cleaning' needs the lab result 'foreign_matter', which the lot doesn't give",
+      "contract:11: the basis 'cleaned' depends on the missing lab result 'foreign_matter'",
+      "contract:14: the basis 'dried' depends on the missing lab result 'foreign_matter'",
+    ])
+  })
+}
+
+test "an undeclared result still needs a unit, which can't be a keyword or have a vowel sign"
+    with scenarios {
+  (line, found) = each(("ph = 5.5", "the end of the line"), ("distillation = 240 min", "'min'"))
+  with_tool(() => {
+    write_file("lot", concat([pepper_lot, line]))
+    expect run_command("settle contract lot")
+      == rejected(["lot:6: expected a unit such as kg, % or ml/100g, but found {found}"])
+
+    write_file("lot", concat([pepper_lot, "gross = 5 किलो"]))
+    expect run_command("settle contract lot")
+      == rejected(["lot:6: expected the end of the line, but found '\u{93f}लो'"])
+  })
+}
+
+test "any words in parentheses at a heading's end count as its unit" with scenarios {
+  (heading, message) = each(
+    ("cleaning (done by)", "'cleaning' is worked out by the contract, so the sheet can't give it"),
+    ("delivered (by whom)", "'delivered' has more than one column"),
+  )
+  with_tool(() => {
+    write_file("a.csv", "{pepper_headings},{heading}\nA,1000,2,13,2,Hill Estate\n")
+    expect run_command("batch contract a.csv") == rejected(["a.csv:1: {message}"])
+  })
+}
