@@ -7,8 +7,9 @@ import ./rows { Row }
 
 pub const lot_heading = "lot"
 
-// `columns` has the delivered weight and the declared results, by name. The rest are ignored.
-pub data Layout { names_at: Int, columns: Map<Text, Column> }
+// `results` has the declared results' columns, by name. Any other column is ignored.
+pub data Layout { names_at: Int, delivered: Column, results: Map<Text, Column> }
+  where not results.has(delivered_name)
 
 pub data Column { at: Int, unit: Text }
 
@@ -31,7 +32,10 @@ pub fn read(headings: Row, checked: CheckedContract) -> Layout {
     }
   }
 
-  if names_at is some(at) and messages.is_empty() { return Layout { names_at: at, columns } }
+  if messages.is_empty() and names_at is some(at) {
+    delivered = columns.swap_remove(delivered_name) else panic("a missing column has a message")
+    return Layout { names_at: at, delivered, results: columns }
+  }
 
   fail Rejected { problems: messages.map(message => Problem { line: headings.line, message }) }
 }

@@ -26,10 +26,10 @@ fn problems_in(text: Str, more_terms: Str = "") -> List<Text> {
 test "columns are found in any order, with any spaces around their units" {
   expect layout_of("oil(ml/100g),supplier,wet  ( % ),lot,delivered (lb)") == Layout {
     names_at: 3,
-    columns: Map.of_pairs([
+    delivered: Column { at: 4, unit: "lb" },
+    results: Map.of_pairs([
       ("oil", Column { at: 0, unit: "ml/100g" }),
       ("wet", Column { at: 2, unit: "%" }),
-      ("delivered", Column { at: 4, unit: "lb" }),
     ]),
   }
 }
@@ -74,7 +74,7 @@ test "no heading can name a figure that the contract works out" {
 
 test "a contract can call a result 'lot', but a sheet can't be used if that's a weight" {
   layout = layout_of("lot (%),{needed}", "result lot in %")
-  expect (layout.names_at, layout.columns["lot"].at) == (1, 0)
+  expect (layout.names_at, layout.results["lot"].at) == (1, 0)
   expect problems_in(needed, "weight lot = delivered")
     == ["sheet:2: 'lot' is worked out by the contract, so the sheet can't give it"]
 }

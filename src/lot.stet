@@ -10,22 +10,26 @@ pub const delivered_name = "delivered"
 pub data Lot { delivered: Quantity, results: Map<Text, Measurement> }
 
 pub fn parse(text: Str) -> Lot {
-  var values = Map<Text, Measurement>()
+  var weight: Quantity? = none, results = Map<Text, Measurement>()
   syntax.read_lines(text, (edit input, _line) => {
-    name = syntax.read_name(edit input, "'{delivered_name}' or the name of a lab result")
-    if values.has(name) { fail Mistake { message: "'{name}' is given twice" } }
-    syntax.read_symbol(edit input, "=")
-    values[name] = if name == delivered_name {
-      Measurement { quantity: syntax.read_quantity(edit input), is_limit: false }
+    if syntax.eat_keyword(edit input, delivered_name) {
+      if weight is not none { fail given_twice(delivered_name) }
+      syntax.read_symbol(edit input, "=")
+      weight = syntax.read_quantity(edit input)
     } else {
-      syntax.read_measurement(edit input)
+      name = syntax.read_name(edit input, "'{delivered_name}' or the name of a lab result")
+      if results.has(name) { fail given_twice(name) }
+      syntax.read_symbol(edit input, "=")
+      results[name] = syntax.read_measurement(edit input)
     }
   })
 
-  delivered = values.swap_remove(delivered_name) else {
+  delivered = weight else {
     message = "the delivered weight isn't given: add a line such as 'delivered = 12500 kg'"
     fail Rejected { problems: [Problem { line: none, message }] }
   }
 
-  Lot { delivered: delivered.quantity, results: values }
+  Lot { delivered, results }
 }
+
+fn given_twice(name: Str) -> Mistake { Mistake { message: "'{name}' is given twice" } }

@@ -12,10 +12,27 @@ import ./span { Span }
 pub data Measurement { quantity: Quantity, is_limit: Bool }
   where not is_limit or can_be_limit(quantity.number)
 
+// A result as it's written before its unit, such as `13.5` or `<0.1`.
+pub type Level { number: Numeral, is_limit: Bool } where not is_limit or can_be_limit(number)
+
 pub const limit_sign = "<"
 
 // No result is below zero.
-pub fn can_be_limit(number: Numeral) -> Bool { not number.digits.is_zero() }
+fn can_be_limit(number: Numeral) -> Bool { not number.digits.is_zero() }
+
+// A lot's file and a sheet are both read by this rule. Spaces may follow the `<`.
+pub fn Level.parse(text: Str) -> Level? {
+  is_limit = text.starts_with(limit_sign)
+  digits = if is_limit { text.trim_prefix(limit_sign).trim_start() } else { text }
+  number = try Numeral.parse(digits)
+  if is_limit and not can_be_limit(number) { return none }
+  Level { number, is_limit }
+}
+
+pub fn Level.in_unit(take self, take unit: Text) -> Measurement {
+  Level { number, is_limit } = take self
+  Measurement { quantity: Quantity { number, unit }, is_limit }
+}
 
 // Whether a perfect lab could have found `actual`, where this one was given.
 pub spec fn Measurement.allows(self, actual: Measurement) -> Bool {

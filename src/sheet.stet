@@ -2,12 +2,12 @@
 import ./checks { CheckedContract }
 import ./headings { Column, Layout }
 import ./lot { Lot, delivered_name }
-import ./measurement { Measurement, can_be_limit, limit_sign }
+import ./measurement { Level, Measurement }
 import ./numeral { Numeral, units_in }
 import ./problem { Problem, Rejected }
 import ./quantity { Quantity }
 import ./rows { Row }
-import ./syntax { with_plain_spaces }
+import ./syntax { a_number, with_plain_spaces }
 
 // A lot's row, which begins on `line`.
 pub data Entry { line: Int, name: Text, reading: Reading }
@@ -15,6 +15,9 @@ pub data Entry { line: Int, name: Text, reading: Reading }
 pub type Reading = lot(Lot) | unreadable(Reasons)
 
 pub type Reasons = List<Text> where not it.is_empty()
+
+// Why the cell in column `at` can't be read.
+data Fault { at: Int, reason: Text }
 
 // The text gives just the number that its digits spell.
 spec fn is_spelled_by(quantity: Quantity, text: Str, unit: Str) -> Bool {
@@ -38,25 +41,22 @@ spec fn text_in(cells: [Text], column: Column) -> Text? {
 }
 
 // The lot has what its cells give, and nothing else.
-spec fn is_lot_in(lot: Lot, cells: [Text], columns: Map<Text, Column>) -> Bool {
-  columns.has(delivered_name)
-    and (every name, _ in lot.results { name != delivered_name and columns.has(name) })
-    and every name, column in columns {
+spec fn is_lot_in(lot: Lot, cells: [Text], layout: Layout) -> Bool {
+  text_in(cells, layout.delivered) is some(weight)
+    and weight != ""
+    and not weight.starts_with("<")
+    and is_spelled_by(lot.delivered, weight, layout.delivered.unit)
+    and (every name, _ in lot.results { name != delivered_name and layout.results.has(name) })
+    and every name, column in layout.results {
       text_in(cells, column) is some(cell)
-        and if name == delivered_name {
-          cell != ""
-            and not cell.starts_with("<")
-            and is_spelled_by(lot.delivered, cell, column.unit)
-        } else {
-          is_read_from(lot.results.get(name), cell, column.unit)
-        }
+        and is_read_from(lot.results.get(name), cell, column.unit)
     }
 }
 
 spec fn is_entry_for(entry: Entry, row: Row, layout: Layout) -> Bool {
   entry.line == row.line
     and row.cells.get(layout.names_at) == entry.name
-    and if entry.reading is :lot(lot) { is_lot_in(lot, row.cells, layout.columns) } else { true }
+    and if entry.reading is :lot(lot) { is_lot_in(lot, row.cells, layout) } else { true }
 }
 
 // Fails only for a fault of the whole sheet. A fault in one lot's cells is kept in its entry.
@@ -82,45 +82,68 @@ pub fn parse(text: Str, checked: CheckedContract) -> List<Entry> {
   all_rows[1..].map(row => Entry {
     line: row.line,
     name: row.cells[layout.names_at],
-    reading: read_lot(row.cells, layout.columns),
+    reading: read_lot(row.cells, layout),
   })
 }
 
-fn read_lot(cells: [Text], columns: Map<Text, Column>) -> Reading {
-  claim if result is :lot(lot) { is_lot_in(lot, cells, columns) }
+fn read_lot(cells: [Text], layout: Layout) -> Reading {
+  claim if result is :lot(lot) { is_lot_in(lot, cells, layout) }
 
-  var values = Map<Text, Measurement>(), reasons = List<Text>()
-  for name, column in columns {
-    invariant every other, _ in values { columns.has(other) and not _rest.has(other) }
-    invariant values.get(delivered_name)?.is_limit != true
-    invariant every other, done in columns {
-      if reasons.is_empty() and not _rest.has(other) {
-        text_in(cells, done) is some(text) and is_read_from(values.get(other), text, done.unit)
+  var results = Map<Text, Measurement>(), faults = List<Fault>()
+  for name, column in layout.results {
+    invariant every other, _ in results { layout.results.has(other) and not _rest.has(other) }
+    invariant every other, done in layout.results {
+      if faults.is_empty() and not _rest.has(other) {
+        text_in(cells, done) is some(text) and is_read_from(results.get(other), text, done.unit)
       }
     }
 
     cell = with_plain_spaces(cells[column.at])
-    if cell.is_empty() {
-      if name == delivered_name { reasons.push("the delivered weight isn't given") }
-    } else if read_cell(cell, column.unit) is some(measured)
-        and not (measured.is_limit and name == delivered_name) {
-      values[name] = measured
-    } else {
-      wanted = "a number such as 12 or 0.5, in {column.unit}"
-      reasons.push("for '{name}', expected {wanted}, but found '{cell}'")
+    if cell.is_empty() { continue }
+    match take parse_result(cell, column) {
+      some(measured) => results[name] = measured
+      none => faults.push(not_a_number(name, cell, column))
     }
   }
 
-  if not reasons.is_empty() { return :unreadable(reasons) }
+  delivered = read_weight(cells, layout.delivered) catch fault {
+    faults.push(fault)
+    return unreadable(faults)
+  }
 
-  delivered = values.swap_remove(delivered_name) else panic("the delivered weight has a column")
-  :lot(Lot { delivered: delivered.quantity, results: values })
+  if faults.is_empty() { :lot(Lot { delivered, results }) } else { unreadable(faults) }
 }
 
-fn read_cell(cell: Str, unit: Str) -> Measurement? {
-  is_limit = cell.starts_with(limit_sign)
-  text = if is_limit { cell.trim_prefix(limit_sign).trim_start() } else { cell }
-  number = try Numeral.parse(text.trim_suffix(unit).trim_end())
-  if is_limit and not can_be_limit(number) { return none }
-  Measurement { quantity: Quantity { number, unit }, is_limit }
+fn read_weight(cells: [Text], column: Column) -> Quantity {
+  cell = with_plain_spaces(cells[column.at])
+  if cell.is_empty() {
+    fail Fault { at: column.at, reason: "the delivered weight isn't given" }
+  }
+
+  number =
+    Numeral.parse(without_unit(cell, column)) else fail not_a_number(delivered_name, cell, column)
+  Quantity { number, unit: column.unit }
+}
+
+fn parse_result(cell: Str, column: Column) -> Measurement? {
+  claim if result is not none { is_read_from(result, cell, column.unit) }
+
+  level = try Level.parse(without_unit(cell, column))
+  level.in_unit(column.unit)
+}
+
+// A cell may repeat its heading's unit.
+fn without_unit(cell: Str, column: Column) -> Str { cell.trim_suffix(column.unit).trim_end() }
+
+fn not_a_number(name: Str, cell: Str, column: Column) -> Fault {
+  reason = "for '{name}', expected {a_number}, in {column.unit}, but found '{cell}'"
+  Fault { at: column.at, reason }
+}
+
+// The reasons are in the order of their cells.
+fn unreadable(take faults: List<Fault>) -> Reading {
+  faults.sort_by(fault => fault.at)
+  var reasons = List<Text>()
+  for fault in take faults { reasons.push(fault.reason) }
+  :unreadable(reasons)
 }

@@ -1,7 +1,7 @@
 // The parts that contracts and lots are both made of: lines, names, numbers and units.
 import scan { Scanner }
 import unicode
-import ./measurement { Measurement, can_be_limit, limit_sign }
+import ./measurement { Level, Measurement, limit_sign }
 import ./numeral { Numeral }
 import ./problem { Mistake, Problem, Rejected }
 import ./quantity { Quantity, percent }
@@ -10,7 +10,7 @@ const name_bytes = ascii_set_where(c => c is 'a'..='z' | 'A'..='Z' | '0'..='9' |
 
 const number_bytes = ascii_set("0123456789.")
 
-const a_number = "a number such as 12 or 0.5"
+pub const a_number = "a number such as 12 or 0.5"
 
 const keywords: List<Text> = [
   "and", "deduct", "max", "min", "of", "result", "round", "weight", "when",
@@ -92,18 +92,21 @@ pub fn read_name(edit input: Scanner, wanted: Str) -> Text {
   name
 }
 
-pub fn read_number(edit input: Scanner) -> Numeral {
+pub fn read_number(edit input: Scanner) -> Numeral { read_number_by(edit input, Numeral.parse) }
+
+// `parse` gets the number along with any `<` before it, so a bad one is never shown without that.
+fn read_number_by<T>(edit input: Scanner, parse: fn(Str) -> T?) -> T {
+  _ = input.skip_to_token()
   var ahead = input
-  parsed = Numeral.parse(ahead.eat_word(number_bytes))
+  _ = ahead.eat(limit_sign)
+  _ = ahead.eat_word(number_bytes)
 
   // "12,500" and "1,5" are refused as a whole, and never read as two numbers.
-  has_comma = ahead.rest.bytes is [',', next, ..] and next.is_digit()
-  if parsed is some(number) and not has_comma {
-    input = ahead
-    return number
-  }
+  if ahead.rest.bytes is [',', next, ..] and next.is_digit() { fail expected(a_number, edit input) }
 
-  fail expected(a_number, edit input)
+  number = parse(ahead.text_since(input.offset())) else fail expected(a_number, edit input)
+  input = ahead
+  number
 }
 
 // A unit is %, or a word such as kg or ml/100g.
@@ -124,12 +127,6 @@ pub fn read_quantity(edit input: Scanner) -> Quantity {
 }
 
 pub fn read_measurement(edit input: Scanner) -> Measurement {
-  var ahead = input
-  is_limit = ahead.eat_token(limit_sign)
-
-  // A bad number is reported from its `<`, so that it's never shown without it.
-  number = read_number(edit ahead) catch _ { fail expected(a_number, edit input) }
-  if is_limit and not can_be_limit(number) { fail expected(a_number, edit input) }
-  input = ahead
-  Measurement { quantity: Quantity { number, unit: read_unit(edit input) }, is_limit }
+  level = read_number_by(edit input, Level.parse)
+  level.in_unit(read_unit(edit input))
 }
