@@ -4,10 +4,10 @@ part proofs/formula
 import scan { Scanner }
 import ./bounds { Bounds, combined_bounds, is_at_most }
 import ./fraction { Fraction, Ratio }
-import ./measurement { Measurement, could_be }
+import ./measurement { Measurement, could_be, is_limit_in }
 import ./numeral { Numeral }
 import ./problem { Mistake }
-import ./quantity { Quantity, percent }
+import ./quantity { Quantity, percent, value_of }
 import ./span { Span }
 import ./syntax
 
@@ -77,10 +77,6 @@ proof fn undefined_from(terms: [Term], count: Int, results: Map<Text, Measuremen
   }
 
   if count < terms.size { undefined_from(terms[..terms.size - 1], count, results) }
-}
-
-pub spec fn value_of(quantity: Quantity) -> Ratio {
-  Ratio { top: quantity.number.digits.value(), bottom: quantity.divisor() }
 }
 
 // Both operands have a positive `bottom`, and so does the result.
@@ -379,10 +375,6 @@ fn Formula.span(self, results: Map<Text, Measurement>) -> Span? {
   }
 
   pop_operand(edit stack)
-}
-
-pub fn is_limit_in(results: Map<Text, Measurement>, name: Str) -> Bool {
-  results.get(name) is some(measured) and measured.is_limit
 }
 
 // Check `is_fixed` first, since a result that's given with `<` is taken at its limit.

@@ -1,10 +1,9 @@
 // A lab result: what the lab measured, or the limit below which it can't measure.
 import big { Integer }
 import ./bounds { Bounds, is_at_most }
-import ./formula { value_of }
 import ./fraction { Fraction, Ratio }
 import ./numeral { Numeral }
-import ./quantity { Quantity }
+import ./quantity { Quantity, value_of }
 import ./span { Span }
 
 // If `is_limit`, the result is written as `<0.1%`. Its true value is unknown, and may be anything
@@ -58,6 +57,10 @@ pub fn Measurement.text(self) -> Text {
   claim if @is_limit { result.starts_with("<") }
 
   if @is_limit { "{limit_sign}{@quantity.text()}" } else { @quantity.text() }
+}
+
+pub fn is_limit_in(results: Map<Text, Measurement>, name: Str) -> Bool {
+  results.get(name) is some(measured) and measured.is_limit
 }
 
 // Whether `actual` has the same results, with a true value in place of each limit.

@@ -9,10 +9,10 @@ import ./availability
 import ./bounds
 import ./checks { CheckedContract }
 import ./contract { Comparison, Condition, Deduction, Definition, Meaning, Remainder }
-import ./formula { Formula, is_limit_in }
+import ./formula { Formula }
 import ./fraction { Fraction, Ratio, is_rounded }
 import ./lot { Lot, delivered_name }
-import ./measurement { could_be }
+import ./measurement { could_be, is_limit_in }
 import ./numeral { Numeral }
 import ./problem { Problem, Rejected }
 import ./soundness { subtracted_to_make }

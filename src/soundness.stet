@@ -1,10 +1,10 @@
 // What it means for a contract to be sound. This is only for claims: checks.stet does the checking.
 import ./checks { payable_name }
 import ./contract { Condition, Deduction, Definition, Meaning, Remainder }
-import ./formula { scales_after, value_of }
+import ./formula { scales_after }
 import ./fraction { Ratio }
 import ./lot { delivered_name }
-import ./quantity { percent }
+import ./quantity { percent, value_of }
 
 pub spec fn is_sound(definitions: [Definition]) -> Bool {
   every at, definition in definitions { is_sound_at(definition, definitions, at) }
