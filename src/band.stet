@@ -1,7 +1,7 @@
 // The values of a lab result that meet a clause's conditions, to see whether there are any.
 import big { Integer }
 import ./contract { Condition }
-import ./fraction { Fraction, Ratio }
+import ./fraction { Fraction, Rational }
 import ./quantity { percent }
 import ./soundness { can_be_met, meets, meets_all }
 
@@ -24,7 +24,7 @@ pub fn unmeetable_result(conditions: [Condition]) -> Text? {
     }
 
     invariant every name, band in bands {
-      every value: Ratio {
+      every value: Rational {
         band.has(value) == meets_all(value, name, conditions[..done])
       }
     }
@@ -45,18 +45,18 @@ fn included_edge(number: Int) -> Edge {
   Edge { at: Fraction.whole(Integer.from_int(number)), is_included: true }
 }
 
-spec fn is_before(a: Ratio, b: Ratio, or_equal: Bool) -> Bool {
+spec fn is_before(a: Rational, b: Rational, or_equal: Bool) -> Bool {
   a.top * b.bottom < b.top * a.bottom or (or_equal and a.top * b.bottom == b.top * a.bottom)
 }
 
-spec fn Band.has(self, value: Ratio) -> Bool {
+spec fn Band.has(self, value: Rational) -> Bool {
   value.bottom > 0
     and is_before(@low.at.value(), value, @low.is_included)
     and if @high is some(high) { is_before(value, high.at.value(), high.is_included) } else { true }
 }
 
 fn Band.narrow(edit self, condition: Condition) {
-  claim every value: Ratio {
+  claim every value: Rational {
     @has(value) == ((old self).has(value) and meets(value, condition))
   }
 
@@ -72,7 +72,7 @@ fn Band.narrow(edit self, condition: Condition) {
 }
 
 fn Band.start_from(edit self, edge: Edge) {
-  claim every value: Ratio {
+  claim every value: Rational {
     @has(value) == ((old self).has(value) and is_before(edge.at.value(), value, edge.is_included))
   }
 
@@ -81,7 +81,7 @@ fn Band.start_from(edit self, edge: Edge) {
 }
 
 fn Band.end_by(edit self, edge: Edge) {
-  claim every value: Ratio {
+  claim every value: Rational {
     @has(value) == ((old self).has(value) and is_before(value, edge.at.value(), edge.is_included))
   }
 
@@ -90,17 +90,17 @@ fn Band.end_by(edit self, edge: Edge) {
 }
 
 fn Band.is_empty(self) -> Bool {
-  claim result == not any value: Ratio { @has(value) }
+  claim result == not any value: Rational { @has(value) }
 
   // Unless the band is empty, it has this value.
   spec low = @low.at.value()
   spec top = if @high is some(edge) {
     edge.at.value()
   } else {
-    Ratio { top: low.top + 1, bottom: low.bottom }
+    Rational { top: low.top + 1, bottom: low.bottom }
   }
 
-  spec middle = Ratio { top: low.top + top.top, bottom: low.bottom + top.bottom }
+  spec middle = Rational { top: low.top + top.top, bottom: low.bottom + top.bottom }
   prove if is_before(low, top, @low.is_included and @high?.is_included != false) { @has(middle) }
 
   high = @high else return false

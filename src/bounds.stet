@@ -1,15 +1,15 @@
 // The rules for bounding a formula, and why they never leave out a value. This is only for claims:
 // span.stet does the arithmetic.
 import ./formula { Operator, combined }
-import ./fraction { Ratio }
+import ./fraction { Rational }
 
-pub spec data Bounds { low: Ratio, high: Ratio }
+pub spec data Bounds { low: Rational, high: Rational }
 
-pub spec fn is_at_most(a: Ratio, b: Ratio) -> Bool {
+pub spec fn is_at_most(a: Rational, b: Rational) -> Bool {
   a.bottom > 0 and b.bottom > 0 and a.top * b.bottom <= b.top * a.bottom
 }
 
-pub spec fn Bounds.has(self, value: Ratio) -> Bool {
+pub spec fn Bounds.has(self, value: Rational) -> Bool {
   is_at_most(@low, value) and is_at_most(value, @high)
 }
 
@@ -32,43 +32,43 @@ pub spec fn multiplied(a: Bounds, b: Bounds) -> Bounds {
   Bounds { low: least(first.low, second.low), high: greatest(first.high, second.high) }
 }
 
-pub spec fn scaled(a: Bounds, factor: Ratio) -> Bounds {
+pub spec fn scaled(a: Bounds, factor: Rational) -> Bounds {
   (low, high) = (product(a.low, factor), product(a.high, factor))
   if factor.top < 0 { Bounds { low: high, high: low } } else { Bounds { low, high } }
 }
 
-spec fn is_same_side(a: Ratio, b: Ratio) -> Bool {
+spec fn is_same_side(a: Rational, b: Rational) -> Bool {
   (a.top > 0 and b.top > 0) or (a.top < 0 and b.top < 0)
 }
 
-spec fn sum(a: Ratio, b: Ratio) -> Ratio {
-  Ratio { top: a.top * b.bottom + b.top * a.bottom, bottom: a.bottom * b.bottom }
+spec fn sum(a: Rational, b: Rational) -> Rational {
+  Rational { top: a.top * b.bottom + b.top * a.bottom, bottom: a.bottom * b.bottom }
 }
 
-spec fn negated(a: Ratio) -> Ratio { Ratio { top: -a.top, bottom: a.bottom } }
+spec fn negated(a: Rational) -> Rational { Rational { top: -a.top, bottom: a.bottom } }
 
-spec fn product(a: Ratio, b: Ratio) -> Ratio {
-  Ratio { top: a.top * b.top, bottom: a.bottom * b.bottom }
+spec fn product(a: Rational, b: Rational) -> Rational {
+  Rational { top: a.top * b.top, bottom: a.bottom * b.bottom }
 }
 
-spec fn inverse(a: Ratio) -> Ratio {
+spec fn inverse(a: Rational) -> Rational {
   if a.top < 0 {
-    Ratio { top: -a.bottom, bottom: -a.top }
+    Rational { top: -a.bottom, bottom: -a.top }
   } else {
-    Ratio { top: a.bottom, bottom: a.top }
+    Rational { top: a.bottom, bottom: a.top }
   }
 }
 
-spec fn least(a: Ratio, b: Ratio) -> Ratio {
+spec fn least(a: Rational, b: Rational) -> Rational {
   if is_at_most(a, b) { a } else { b }
 }
 
-spec fn greatest(a: Ratio, b: Ratio) -> Ratio {
+spec fn greatest(a: Rational, b: Rational) -> Rational {
   if is_at_most(b, a) { a } else { b }
 }
 
 // Operands within their bounds give an answer, and it's within the combined bounds.
-pub proof fn bounds_hold(operator: Operator, a: Bounds, b: Bounds, x: Ratio, y: Ratio) {
+pub proof fn bounds_hold(operator: Operator, a: Bounds, b: Bounds, x: Rational, y: Rational) {
   require a.has(x), b.has(y)
   claim if combined_bounds(operator, a, b) is some(both) {
     combined(operator, x, y) is some(answer) and both.has(answer)
@@ -97,21 +97,21 @@ pub proof fn bounds_hold(operator: Operator, a: Bounds, b: Bounds, x: Ratio, y: 
   }
 }
 
-pub proof fn order_is_transitive(a: Ratio, b: Ratio, c: Ratio) {
+pub proof fn order_is_transitive(a: Rational, b: Rational, c: Rational) {
   claim if is_at_most(a, b) and is_at_most(b, c) { is_at_most(a, c) }
 }
 
-proof fn sum_keeps_order(a: Ratio, x: Ratio, b: Ratio, y: Ratio) {
+proof fn sum_keeps_order(a: Rational, x: Rational, b: Rational, y: Rational) {
   require is_at_most(a, x), is_at_most(b, y)
   claim is_at_most(sum(a, b), sum(x, y))
 }
 
-proof fn choice_keeps_order(a: Ratio, x: Ratio, b: Ratio, y: Ratio) {
+proof fn choice_keeps_order(a: Rational, x: Rational, b: Rational, y: Rational) {
   require is_at_most(a, x), is_at_most(b, y)
   claim is_at_most(least(a, b), least(x, y)) and is_at_most(greatest(a, b), greatest(x, y))
 }
 
-proof fn scaled_is_bounded(a: Bounds, x: Ratio, factor: Ratio) {
+proof fn scaled_is_bounded(a: Bounds, x: Rational, factor: Rational) {
   require a.has(x), factor.bottom > 0
   claim scaled(a, factor).has(product(x, factor))
 
@@ -121,7 +121,7 @@ proof fn scaled_is_bounded(a: Bounds, x: Ratio, factor: Ratio) {
 }
 
 // The product lies between those of `x` with each end of `b`, and those are within the bounds.
-proof fn product_is_bounded(a: Bounds, b: Bounds, x: Ratio, y: Ratio) {
+proof fn product_is_bounded(a: Bounds, b: Bounds, x: Rational, y: Rational) {
   require a.has(x), b.has(y)
   claim multiplied(a, b).has(product(x, y))
 
@@ -135,13 +135,13 @@ proof fn product_is_bounded(a: Bounds, b: Bounds, x: Ratio, y: Ratio) {
   }
 }
 
-proof fn between_is_bounded(a: Bounds, b: Bounds, from: Ratio, x: Ratio, to: Ratio) {
+proof fn between_is_bounded(a: Bounds, b: Bounds, from: Rational, x: Rational, to: Rational) {
   require (a.has(from) and b.has(to)) or (b.has(from) and a.has(to))
   require is_at_most(from, x), is_at_most(x, to)
   claim is_at_most(least(a.low, b.low), x) and is_at_most(x, greatest(a.high, b.high))
 }
 
-proof fn inverse_is_bounded(b: Bounds, y: Ratio) {
+proof fn inverse_is_bounded(b: Bounds, y: Rational) {
   require b.has(y), is_same_side(b.low, b.high)
   claim y.top != 0 and Bounds { low: inverse(b.high), high: inverse(b.low) }.has(inverse(y))
 }

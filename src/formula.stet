@@ -3,7 +3,7 @@ part proofs/formula
 
 import scan { Scanner }
 import ./bounds { Bounds, combined_bounds, is_at_most }
-import ./fraction { Fraction, Ratio }
+import ./fraction { Fraction, Rational }
 import ./measurement { Measurement, could_be, is_limit_in }
 import ./numeral { Numeral }
 import ./problem { Mistake }
@@ -50,12 +50,12 @@ const max_nesting = 200
 
 // The formula's exact value. It has none if it lacks a result or divides by zero. A result that's
 // given with `<` is taken at its limit, so this only means something if it `has_one_value`.
-pub spec fn Formula.value(self, results: Map<Text, Measurement>) -> Ratio? {
+pub spec fn Formula.value(self, results: Map<Text, Measurement>) -> Rational? {
   (try operands_after(@terms, results)).last()
 }
 
 // The values that are waiting for an operator, once these terms have been worked out.
-spec fn operands_after(terms: [Term], results: Map<Text, Measurement>) -> List<Ratio>? {
+spec fn operands_after(terms: [Term], results: Map<Text, Measurement>) -> List<Rational>? {
   last = terms.last() else return some([])
   before = try operands_after(terms[..terms.size - 1], results)
   match last {
@@ -80,17 +80,17 @@ proof fn undefined_from(terms: [Term], count: Int, results: Map<Text, Measuremen
 }
 
 // Both operands have a positive `bottom`, and so does the result.
-pub spec fn combined(operator: Operator, left: Ratio, right: Ratio) -> Ratio? {
+pub spec fn combined(operator: Operator, left: Rational, right: Rational) -> Rational? {
   // Over this common denominator, the operands are a and b.
   bottom = left.bottom * right.bottom
   a = left.top * right.bottom
   b = right.top * left.bottom
   match operator {
-    :add => Ratio { top: a + b, bottom }
-    :subtract => Ratio { top: a - b, bottom }
-    :multiply => Ratio { top: left.top * right.top, bottom }
-    :divide if b > 0 => Ratio { top: a, bottom: b }
-    :divide if b < 0 => Ratio { top: -a, bottom: -b }
+    :add => Rational { top: a + b, bottom }
+    :subtract => Rational { top: a - b, bottom }
+    :multiply => Rational { top: left.top * right.top, bottom }
+    :divide if b > 0 => Rational { top: a, bottom: b }
+    :divide if b < 0 => Rational { top: -a, bottom: -b }
     :divide => none
     :least => if a <= b { left } else { right }
     :greatest => if a >= b { left } else { right }
@@ -236,7 +236,7 @@ pub fn Formula.result_names(self) -> List<Text> {
 
 // How a part of a formula reads to a person. Only a ratio, such as `a / 100`, may be meant as
 // either.
-pub type Scale = percentage | plain | either
+pub type Scale = percentage | plain | ratio
 
 // The scales that are waiting for an operator after these terms. It's none if two have clashed.
 pub spec fn scales_after(terms: [Term], is_percentage: fn(Str) -> Bool) -> List<Scale>? {
@@ -263,10 +263,10 @@ spec fn scale_of_operation(operator: Operator, left: Scale, right: Scale) -> Sca
   has_plain = left is :plain or right is :plain
   match operator {
     :multiply if has_percentage => :percentage
-    :multiply => if left is :plain and right is :plain { :plain } else { :either }
-    :divide => if left is :percentage and right is :plain { :percentage } else { :either }
+    :multiply => if left is :plain and right is :plain { :plain } else { :ratio }
+    :divide => if left is :percentage and right is :plain { :percentage } else { :ratio }
     _ if has_percentage => if has_plain { none } else { :percentage }
-    else => if has_plain { :plain } else { :either }
+    else => if has_plain { :plain } else { :ratio }
   }
 }
 
@@ -333,10 +333,10 @@ table combined_scale(operator: Operator, left: Scale, right: Scale) -> Scale? {
   :multiply            | _           | :percentage => :percentage
   :multiply            | :plain      | :plain      => :plain
   :divide              | :percentage | :plain      => :percentage
-  :multiply or :divide | _           | _           => :either
+  :multiply or :divide | _           | _           => :ratio
   _                    | :percentage | :plain      => none
   _                    | :plain      | :percentage => none
-  _                    | :either     | _           => right
+  _                    | :ratio      | _           => right
   _                    | _           | _           => left
 }
 

@@ -6,10 +6,10 @@ pub type Fraction { pub readonly numerator: Integer, pub readonly denominator: I
   claim @denominator.value() > 0
 
 // A fraction as claims see it, with numbers that have no limit.
-pub spec data Ratio { top: Int, bottom: Int }
+pub spec data Rational { top: Int, bottom: Int }
 
-pub spec fn Fraction.value(self) -> Ratio {
-  Ratio { top: @numerator.value(), bottom: @denominator.value() }
+pub spec fn Fraction.value(self) -> Rational {
+  Rational { top: @numerator.value(), bottom: @denominator.value() }
 }
 
 pub fn Fraction.whole(take number: Integer) -> Fraction {

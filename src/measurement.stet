@@ -1,7 +1,7 @@
 // A lab result: what the lab measured, or the limit below which it can't measure.
 import big { Integer }
 import ./bounds { Bounds, is_at_most }
-import ./fraction { Fraction, Ratio }
+import ./fraction { Fraction, Rational }
 import ./numeral { Numeral }
 import ./quantity { Quantity, value_of }
 import ./span { Span }
@@ -43,7 +43,7 @@ pub spec fn Measurement.allows(self, actual: Measurement) -> Bool {
 
 pub spec fn Measurement.bounds(self) -> Bounds {
   high = value_of(@quantity)
-  Bounds { low: if @is_limit { Ratio { top: 0, bottom: 1 } } else { high }, high }
+  Bounds { low: if @is_limit { Rational { top: 0, bottom: 1 } } else { high }, high }
 }
 
 pub fn Measurement.span(self) -> Span {

@@ -43,26 +43,26 @@ data Fault { line: Int?, reason: Reason }
 // The statement's lines with single spaces, or the first problem that's reported.
 type Outcome = settled(List<Text>) | rejected(Fault)
 
-data Ratio { top: Integer, bottom: Integer } where bottom.sign() > 0
+data Rational { top: Integer, bottom: Integer } where bottom.sign() > 0
 
 fn ten_to(exponent: Int) -> Integer { Integer.from_int(10).pow(exponent) }
 
-fn exactly(number: Number, unit: Str = "") -> Ratio {
+fn exactly(number: Number, unit: Str = "") -> Rational {
   bottom = ten_to(number.places).mul_int(if unit == "%" { 100 } else { 1 })
-  Ratio { top: Integer.from_int(number.digits), bottom }
+  Rational { top: Integer.from_int(number.digits), bottom }
 }
 
-fn order(a: Ratio, b: Ratio) -> Int { a.top.mul(b.bottom).sub(b.top.mul(a.bottom)).sign() }
+fn order(a: Rational, b: Rational) -> Int { a.top.mul(b.bottom).sub(b.top.mul(a.bottom)).sign() }
 
 // Returns none if it divides by zero.
-fn combine(operator: Operator, a: Ratio, b: Ratio) -> Ratio? {
+fn combine(operator: Operator, a: Rational, b: Rational) -> Rational? {
   (x, y, bottom) = (a.top.mul(b.bottom), b.top.mul(a.bottom), a.bottom.mul(b.bottom))
   match operator {
-    :add => Ratio { top: x.add(y), bottom }
-    :subtract => Ratio { top: x.sub(y), bottom }
-    :multiply => Ratio { top: a.top.mul(b.top), bottom }
+    :add => Rational { top: x.add(y), bottom }
+    :subtract => Rational { top: x.sub(y), bottom }
+    :multiply => Rational { top: a.top.mul(b.top), bottom }
     :divide if y.is_zero() => none
-    :divide => Ratio { top: x.mul_int(y.sign()), bottom: y.abs() }
+    :divide => Rational { top: x.mul_int(y.sign()), bottom: y.abs() }
     :least => if order(a, b) < 0 { a } else { b }
     :greatest => if order(a, b) > 0 { a } else { b }
   }
@@ -72,13 +72,13 @@ const zero = Number { digits: 0, places: 0 }
 
 // The rate's value for each way of taking each mention of a limit as zero or as the limit. Returns
 // none if it may divide by zero.
-fn values_of(rate: Rate, case: Case) -> List<Ratio>? {
+fn values_of(rate: Rate, case: Case) -> List<Rational>? {
   match rate {
     :percentage(number) => some([exactly(number, "%")])
     :plain(number) => some([exactly(number)])
     :measured(analysis) => {
       reading = case.results[analysis]
-      var values: List<Ratio> = [exactly(reading.number, analysis.unit)]
+      var values: List<Rational> = [exactly(reading.number, analysis.unit)]
       if reading.is_limit { values.push(exactly(zero)) }
       values
     }
@@ -86,7 +86,7 @@ fn values_of(rate: Rate, case: Case) -> List<Ratio>? {
       (lefts, rights) = (try values_of(left, case), try values_of(right, case))
       changes_sign = rights.any(b => b.top.negative) and rights.any(b => not b.top.negative)
       if operator is :divide and changes_sign { return none }
-      var values = List<Ratio>()
+      var values = List<Rational>()
       for a in lefts {
         for b in rights { values.push(try combine(operator, a, b)) }
       }
@@ -96,7 +96,7 @@ fn values_of(rate: Rate, case: Case) -> List<Ratio>? {
   }
 }
 
-fn value_of(rate: Rate, case: Case) -> Ratio {
+fn value_of(rate: Rate, case: Case) -> Rational {
   has_limit = analyses_in(rate).any(analysis => case.results[analysis].is_limit)
   values = values_of(rate, case)
     else fail if has_limit { Reason.open_rate } else { Reason.division_by_zero }
@@ -245,7 +245,7 @@ fn deduct(clause: Clause, basis: Integer, step: Integer, case: Case) -> (Integer
     fail Reason.open_condition
   }
 
-  Ratio { top, bottom } = value_of(clause.rate, case)
+  Rational { top, bottom } = value_of(clause.rate, case)
   if top.negative { fail Reason.negative_rate }
   if bottom.sub(top).negative { fail Reason.rate_above_whole }
   amount = rounded(basis.mul(top), bottom.mul(step), case.mode).mul(step)

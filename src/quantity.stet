@@ -1,6 +1,6 @@
 // A number with its unit, such as a lab result or a threshold.
 import big
-import ./fraction { Fraction, Ratio }
+import ./fraction { Fraction, Rational }
 import ./numeral { Numeral }
 
 // Units are only compared by their spelling, and are never converted.
@@ -13,8 +13,8 @@ pub spec fn Quantity.divisor(self) -> Int {
   big.power(10, @number.places + if @unit == percent { 2 } else { 0 })
 }
 
-pub spec fn value_of(quantity: Quantity) -> Ratio {
-  Ratio { top: quantity.number.digits.value(), bottom: quantity.divisor() }
+pub spec fn value_of(quantity: Quantity) -> Rational {
+  Rational { top: quantity.number.digits.value(), bottom: quantity.divisor() }
 }
 
 // A percentage counts in hundredths. In any other unit, the value is the number as it's written.

@@ -10,7 +10,7 @@ import ./bounds
 import ./checks { CheckedContract }
 import ./contract { Comparison, Condition, Deduction, Definition, Meaning, Remainder }
 import ./formula { Formula }
-import ./fraction { Fraction, Ratio, is_rounded }
+import ./fraction { Fraction, Rational, is_rounded }
 import ./lot { Lot, delivered_name }
 import ./measurement { could_be, is_limit_in }
 import ./numeral { Numeral }

@@ -2,7 +2,7 @@
 import ./checks { payable_name }
 import ./contract { Condition, Deduction, Definition, Meaning, Remainder }
 import ./formula { scales_after }
-import ./fraction { Ratio }
+import ./fraction { Rational }
 import ./lot { delivered_name }
 import ./quantity { percent, value_of }
 
@@ -30,7 +30,7 @@ pub spec fn is_sound_deduction(deduction: Deduction, definitions: [Definition], 
     })
     and scales_after(deduction.rate.terms, name => unit_above(name, definitions, at) == percent)
         ?.last()
-      is some(:percentage | :either)
+      is some(:percentage | :ratio)
     and (every condition in deduction.conditions {
       unit_above(condition.result_name, definitions, at) == condition.threshold.unit
     })
@@ -41,17 +41,17 @@ pub spec fn is_sound_deduction(deduction: Deduction, definitions: [Definition], 
 
 // Some value of the named result meets all of the conditions on it.
 pub spec fn can_be_met(name: Str, conditions: [Condition]) -> Bool {
-  any value: Ratio { meets_all(value, name, conditions) }
+  any value: Rational { meets_all(value, name, conditions) }
 }
 
-pub spec fn meets_all(value: Ratio, name: Str, conditions: [Condition]) -> Bool {
+pub spec fn meets_all(value: Rational, name: Str, conditions: [Condition]) -> Bool {
   value.bottom > 0 and value.top >= 0 and every condition in conditions {
     if condition.result_name == name { meets(value, condition) }
   }
 }
 
 // No percentage above 100 meets anything, since no lot can have one.
-pub spec fn meets(value: Ratio, condition: Condition) -> Bool {
+pub spec fn meets(value: Rational, condition: Condition) -> Bool {
   threshold = value_of(condition.threshold)
   excess = value.top * threshold.bottom - threshold.top * value.bottom
   (condition.threshold.unit != percent or value.top <= value.bottom)

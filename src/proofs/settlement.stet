@@ -311,8 +311,8 @@ proof fn answer_is_certain(condition: Condition, lot: Lot, actual: Lot) {
 
 proof fn equal_rates_round_alike(
   amount: Int,
-  a: Ratio,
-  b: Ratio,
+  a: Rational,
+  b: Rational,
   basis: Int,
   step: Int,
   round: Round,
