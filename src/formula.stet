@@ -1,5 +1,5 @@
 // The formula for a deduction's rate, such as `(moisture - 12%) / (100% - 12%)`.
-part proofs/formula
+part formula/reading, formula/scales, proofs/formula
 
 import scan { Scanner }
 import ./bounds { Bounds, combined_bounds, is_at_most }
@@ -39,14 +39,7 @@ proof fn short_from(terms: [Term], count: Int) {
   if count < terms.size { short_from(terms[..terms.size - 1], count) }
 }
 
-spec fn adds_an_operand(before: [Term], after: [Term]) -> Bool {
-  count = operand_count(before) else return true
-  operand_count(after) == count + 1
-}
-
 pub type Undefined = missing_result(Text) | division_by_zero
-
-const max_nesting = 200
 
 // The formula's exact value. It has none if it lacks a result or divides by zero. A result that's
 // given with `<` is taken at its limit, so this only means something if it `has_one_value`.
@@ -152,192 +145,8 @@ pub proof fn fixed_value_is_certain(
   bounds.order_is_transitive(real, all.high, all.low)
 }
 
-pub fn read(edit input: Scanner) -> Formula {
-  var terms = List<Term>()
-  read_sum(edit input, edit terms) catch TooDeep(_) {
-    fail Mistake { message: "parentheses are nested more than {max_nesting} deep" }
-  }
-
-  Formula { terms }
-}
-
-fn read_sum(edit input: Scanner, edit terms: List<Term>) {
-  max_depth max_nesting + 1
-  claim if succeeds { adds_an_operand(old terms, terms) }
-
-  read_product(edit input, edit terms)
-  loop {
-    operator: Operator = if input.eat_token("+") {
-      :add
-    } else if input.eat_token("-") {
-      :subtract
-    } else {
-      return
-    }
-
-    read_product(edit input, edit terms)
-    terms.push(:apply(operator))
-  }
-}
-
-fn read_product(edit input: Scanner, edit terms: List<Term>) {
-  claim if succeeds { adds_an_operand(old terms, terms) }
-
-  read_operand(edit input, edit terms)
-  loop {
-    operator: Operator = if input.eat_token("*") {
-      :multiply
-    } else if input.eat_token("/") {
-      :divide
-    } else {
-      return
-    }
-
-    read_operand(edit input, edit terms)
-    terms.push(:apply(operator))
-  }
-}
-
-fn read_operand(edit input: Scanner, edit terms: List<Term>) {
-  claim if succeeds { adds_an_operand(old terms, terms) }
-
-  if input.eat_token("(") {
-    read_sum(edit input, edit terms)
-    syntax.read_symbol(edit input, ")")
-  } else if syntax.eat_keyword(edit input, "min") {
-    read_call(edit input, edit terms, :least)
-  } else if syntax.eat_keyword(edit input, "max") {
-    read_call(edit input, edit terms, :greatest)
-  } else if syntax.is_at_number(edit input) {
-    number = syntax.read_number(edit input)
-    terms.push(:number(Quantity {
-      number,
-      unit: if input.eat_token(percent) { percent } else { "" },
-    }))
-  } else {
-    terms.push(:lab_result(syntax.read_name(edit input, "a number, a lab result or '('")))
-  }
-}
-
-fn read_call(edit input: Scanner, edit terms: List<Term>, operator: Operator) {
-  claim if succeeds { adds_an_operand(old terms, terms) }
-
-  syntax.read_symbol(edit input, "(")
-  read_sum(edit input, edit terms)
-  syntax.read_symbol(edit input, ",")
-  read_sum(edit input, edit terms)
-  syntax.read_symbol(edit input, ")")
-  terms.push(:apply(operator))
-}
-
 pub fn Formula.result_names(self) -> List<Text> {
   @terms.filter_map(term => if term is :lab_result(name) { some(name) } else { none })
-}
-
-// How a part of a formula reads to a person. Only a ratio, such as `a / 100`, may be meant as
-// either.
-pub type Scale = percentage | plain | ratio
-
-// The scales that are waiting for an operator after these terms. It's none if two have clashed.
-pub spec fn scales_after(terms: [Term], is_percentage: fn(Str) -> Bool) -> List<Scale>? {
-  last = terms.last() else return some([])
-  before = try scales_after(terms[..terms.size - 1], is_percentage)
-  match last {
-    :number(number) => before + [scale_of_operand(number.unit == percent)]
-    :lab_result(name) => before + [scale_of_operand(is_percentage(name))]
-    :apply(operator) => {
-      if before.size < 2 { return none }
-      left = before.size - 2
-      before[..left] + [try scale_of_operation(operator, before[left], before[left + 1])]
-    }
-  }
-}
-
-spec fn scale_of_operand(is_in_percent: Bool) -> Scale {
-  if is_in_percent { :percentage } else { :plain }
-}
-
-// The sorting in NOTES.md.
-spec fn scale_of_operation(operator: Operator, left: Scale, right: Scale) -> Scale? {
-  has_percentage = left is :percentage or right is :percentage
-  has_plain = left is :plain or right is :plain
-  match operator {
-    :multiply if has_percentage => :percentage
-    :multiply => if left is :plain and right is :plain { :plain } else { :ratio }
-    :divide => if left is :percentage and right is :plain { :percentage } else { :ratio }
-    _ if has_percentage => if has_plain { none } else { :percentage }
-    else => if has_plain { :plain } else { :ratio }
-  }
-}
-
-// Only the results that a formula names make a difference.
-pub proof fn scales_agree(terms: [Term], a: fn(Str) -> Bool, b: fn(Str) -> Bool) {
-  require every term in terms {
-    if term is :lab_result(name) { a(name) == b(name) }
-  }
-
-  claim scales_after(terms, a) == scales_after(terms, b)
-
-  if not terms.is_empty() { scales_agree(terms[..terms.size - 1], a, b) }
-}
-
-// Whether nothing in the formula is in %, and nothing is divided.
-pub spec fn has_only_plain_parts(terms: [Term], is_percentage: fn(Str) -> Bool) -> Bool {
-  every term in terms {
-    match term {
-      :number(number) => number.unit != percent
-      :lab_result(name) => not is_percentage(name)
-      :apply(operator) => operator is not :divide
-    }
-  }
-}
-
-pub proof fn plain_parts_stay_plain(terms: [Term], is_percentage: fn(Str) -> Bool) {
-  claim if has_only_plain_parts(terms, is_percentage)
-      and scales_after(terms, is_percentage) is some(scales) {
-    every scale in scales { scale is :plain }
-  }
-
-  if not terms.is_empty() {
-    plain_parts_stay_plain(terms[..terms.size - 1], is_percentage)
-  }
-}
-
-// How the whole formula reads. It's none if a percentage is added to or compared with a plain
-// number. `100 - moisture` and `min(moisture, 5)` have values, but almost surely not the ones that
-// their author meant. `percentages` names the lab results that are in %.
-pub fn Formula.scale(self, percentages: Set<Text>) -> Scale? {
-  claim result == scales_after(@terms, name => percentages.has(name))?.last()
-
-  var stack = List<Scale>()
-  for done, term in @terms {
-    invariant scales_after(@terms[..done], name => percentages.has(name)) == stack
-
-    match term {
-      :number(number) => stack.push(if number.unit == percent { :percentage } else { :plain })
-      :lab_result(name) => stack.push(if percentages.has(name) { :percentage } else { :plain })
-      :apply(operator) => {
-        right = pop_operand(edit stack)
-        left = pop_operand(edit stack)
-        stack.push(try combined_scale(operator, left, right))
-      }
-    }
-  }
-
-  pop_operand(edit stack)
-}
-
-// Returns none if the scales clash.
-table combined_scale(operator: Operator, left: Scale, right: Scale) -> Scale? {
-  :multiply            | :percentage | _           => :percentage
-  :multiply            | _           | :percentage => :percentage
-  :multiply            | :plain      | :plain      => :plain
-  :divide              | :percentage | :plain      => :percentage
-  :multiply or :divide | _           | _           => :ratio
-  _                    | :percentage | :plain      => none
-  _                    | :plain      | :percentage => none
-  _                    | :ratio      | _           => right
-  _                    | _           | _           => left
 }
 
 // Whether the formula has the same value, whatever the results that are given with `<` really are.
