@@ -1,4 +1,4 @@
-// The lemmas behind `fixed_value_is_certain`.
+// The lemmas behind the claims on a formula's value and its bounds.
 part of formula
 
 proof fn operands_are_bounded(
@@ -49,4 +49,22 @@ proof fn unbounded_from(terms: [Term], count: Int, results: Map<Text, Measuremen
   claim if bounds_after(terms[..count], results) is none { bounds_after(terms, results) is none }
 
   if count < terms.size { unbounded_from(terms[..terms.size - 1], count, results) }
+}
+
+// A formula has no value if its first terms have none.
+proof fn undefined_from(terms: [Term], count: Int, results: Map<Text, Measurement>) {
+  require 0 <= count <= terms.size
+  claim if operands_after(terms[..count], results) is none {
+    operands_after(terms, results) is none
+  }
+
+  if count < terms.size { undefined_from(terms[..terms.size - 1], count, results) }
+}
+
+// An operator that lacks an operand spoils all that follows it.
+proof fn short_from(terms: [Term], count: Int) {
+  require 0 <= count <= terms.size
+  claim if operand_count(terms[..count]) is none { operand_count(terms) is none }
+
+  if count < terms.size { short_from(terms[..terms.size - 1], count) }
 }
