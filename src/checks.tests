@@ -1,15 +1,12 @@
 import random { Rng }
 import ./cases { Analysis, Comparison, Condition, Number, pick }
+import ./problem { problems_from }
 
 // The lines that a test adds begin at line 5.
 fn problems_in(lines: [Str]) -> List<Text> {
   start =
     "round to 1 kg up\nresult wet in %\nresult oil in ml\ndeduct a = 1% of delivered when wet > 1%"
-  _ = check(contract.parse("{start}\n{lines.join("\n")}")) catch rejected {
-    return rejected.problems.map(found => found.describe("c"))
-  }
-
-  []
+  problems_from("c", () => check(contract.parse("{start}\n{lines.join("\n")}")))
 }
 
 fn deduct_from(basis: Str) -> Text { "deduct b = 1% of {basis} when wet > 1%" }

@@ -1,7 +1,6 @@
-fn problems_in(text: Str) -> List<Text> {
-  _ = parse(text) catch rejected { return rejected.problems.map(found => found.message) }
-  []
-}
+import ./problem { problems_from }
+
+fn problems_in(text: Str) -> List<Text> { problems_from("c", () => parse(text)) }
 
 fn problems_in_line(line: Str) -> List<Text> { problems_in("round to 1 kg up\n{line}") }
 
@@ -28,30 +27,32 @@ test "each kind of line is read" {
 test "a deduction with no stated basis is rejected" {
   rest = each("1%", "1% when a > 1%", "1% of", "1% of when a > 1%", "delivered * 1% when a > 1%")
   advice = "follow its rate with 'of delivered', or with 'of' and a weight defined above"
-  expect problems_in_line("deduct x = {rest}") == ["deduction 'x' states no basis: {advice}"]
+  expect problems_in_line("deduct x = {rest}") == ["c:2: deduction 'x' states no basis: {advice}"]
 }
 
 test "the rounding has to be stated, once and in full" {
   expect problems_in("")
-    == ["the rounding isn't stated: add a line such as 'round to 0.01 kg half_up'"]
-  expect problems_in_line("round to 1 kg up") == ["the rounding is stated twice"]
-  expect problems_in("round to 0.00 kg up") == ["the rounding step must be above zero"]
-  expect problems_in("round to 1% up") == ["the rounding step must be a weight, such as 0.01 kg"]
-  expect problems_in("round to 1 kg")
-    == ["expected one of half_up, half_down, half_even, up, down, but found the end of the line"]
+    == ["c: the rounding isn't stated: add a line such as 'round to 0.01 kg half_up'"]
+  expect problems_in_line("round to 1 kg up") == ["c:2: the rounding is stated twice"]
+  expect problems_in("round to 0.00 kg up") == ["c:1: the rounding step must be above zero"]
+  expect problems_in("round to 1% up")
+    == ["c:1: the rounding step must be a weight, such as 0.01 kg"]
+  expect problems_in("round to 1 kg") == [
+    "c:1: expected one of half_up, half_down, half_even, up, down, but found the end of the line",
+  ]
 }
 
 test "a keyword can't be defined" {
   name = each("round", "result", "deduct", "weight", "of", "when", "and", "min", "max")
   expect problems_in_line("result {name} in %")
-    == ["expected a name for the lab result, but found '{name}'"]
+    == ["c:2: expected a name for the lab result, but found '{name}'"]
 }
 
 test "a comment can't hide a clause behind an unusual line break" {
   comment = each("# drying", "#", "result a in % # by oven")
   line_break = each("\r", "\u{b}", "\u{c}", "\u{85}", "\u{2028}", "\u{2029}")
   expect problems_in_line("{comment}{line_break}deduct x = 1% of delivered when a > 1%")
-    == ["a comment runs past an unusual line break: end lines with LF or CR LF"]
+    == ["c:2: a comment runs past an unusual line break: end lines with LF or CR LF"]
   expect problems_in_line("{comment}{line_break}\r\n") == []
 }
 
@@ -68,6 +69,6 @@ test "a malformed line says what was expected" {
     ("weight w = delivered - 5", "the name of a deduction", "'5'"),
     ("weight w = delivered + x", "the end of the line", "'+'"),
   ] {
-    expect problems_in_line(line) == ["expected {wanted}, but found {found}"]
+    expect problems_in_line(line) == ["c:2: expected {wanted}, but found {found}"]
   }
 }

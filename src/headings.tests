@@ -1,4 +1,5 @@
 import ./contract
+import ./problem { problems_from }
 
 const terms = """
   round to 1 lb up
@@ -16,11 +17,7 @@ fn layout_of(text: Str, more_terms: Str = "") -> Layout {
 }
 
 fn problems_in(text: Str, more_terms: Str = "") -> List<Text> {
-  _ = layout_of(text, more_terms) catch rejected {
-    return rejected.problems.map(found => found.describe("sheet"))
-  }
-
-  []
+  problems_from("sheet", () => layout_of(text, more_terms))
 }
 
 test "columns are found in any order, with any spaces around their units" {

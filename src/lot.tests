@@ -1,7 +1,6 @@
-fn problems_in(text: Str) -> List<Text> {
-  _ = parse(text) catch rejected { return rejected.problems.map(found => found.describe("lot")) }
-  []
-}
+import ./problem { problems_from }
+
+fn problems_in(text: Str) -> List<Text> { problems_from("lot", () => parse(text)) }
 
 test "a lot has a weight and results, among comments and blank lines" {
   lot = parse(

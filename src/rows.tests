@@ -1,13 +1,8 @@
 import random
 import ./cases { pick }
+import ./problem { problems_from }
 
-fn problems_in(text: Str) -> List<Text> {
-  _ = parse(text) catch rejected {
-    return rejected.problems.map(found => found.describe("sheet"))
-  }
-
-  []
-}
+fn problems_in(text: Str) -> List<Text> { problems_from("sheet", () => parse(text)) }
 
 test "a quoted cell can hold commas, quotes and line breaks" {
   (mark, end) = (each("", "\u{feff}"), each("\n", "\r\n"))
