@@ -1,8 +1,6 @@
 // These tests run the real main on a simulated machine.
 import server/scenarios { CommandResult, run_command, start_command, write_file }
-
-const pepper_contract: [u8] = embed "../examples/pepper.contract"
-const pepper_lot: [u8] = embed "../examples/pepper.lot"
+import ./fixtures { pepper_contract, pepper_lot }
 
 fn with_tool(scene: fn()) {
   scenarios.run(

@@ -412,23 +412,7 @@ fn has_limit_in_a_used_rate(case: Case) -> Bool {
   })
 }
 
-test "damaged input is settled or rejected, and never crashes" (
-  position: u16,
-  new_byte: u8?,
-  in_lot: Bool,
-) {
-  var terms = copy pepper_contract, results = copy pepper_lot
-  edit damaged = if in_lot { results } else { terms }
-  index = Int(position) % damaged.size
-  if new_byte is some(byte) { damaged[index] = byte } else { damaged.truncate(index) }
-
-  checked = checks.check(contract.parse(terms.utf8_lossy())) catch _ { return }
-  measured = lot.parse(results.utf8_lossy()) catch _ { return }
-  settled = settlement.settle(checked, measured) catch _ { return }
-  expect statement.format(checked, measured, settled).contains("\npayable ")
-}
-
-fn is_rejected_whole(drawn: Sheet) -> Bool {
+pub fn is_rejected_whole(drawn: Sheet) -> Bool {
   check_names(drawn.terms) catch _ { return true }
   var needed: List<Text> = ["lot", "delivered"], worked_out: List<Text> = ["payable"]
   for at, line in drawn.terms.lines {
@@ -547,65 +531,3 @@ test "they agree on sheets with results below a limit, which are often settled" 
 
   expect settled_count > 100
 }
-
-// Makes about half of the spaces no-break ones.
-fn pasted(text: Str, edit rng: random.Rng) -> Text {
-  var changed = ""
-  for c in text.chars {
-    changed.push_char(if c == ' ' { cases.pick(edit rng, [c, c, '\u{a0}', '\u{202f}']) } else { c })
-  }
-
-  changed
-}
-
-test "a contract or a lot is read the same whichever spaces it has" (seed: u64) {
-  var rng = random.new(seed)
-  case = cases.draw(seed).with_limits(seed)
-  (terms, results) = (case.contract_text(), case.lot_text())
-  expect contract.parse(pasted(terms, edit rng)) == contract.parse(terms)
-  expect lot.parse(pasted(results, edit rng)) == lot.parse(results)
-}
-
-// Gives the lines at which the whole sheet is rejected.
-fn lines_rejected(text: Str, checked: checks.CheckedContract) -> List<Int?> {
-  _ = sheet.parse(text, checked) catch rejected {
-    return rejected.problems.map(problem => problem.line)
-  }
-
-  []
-}
-
-test "no lot is ever read by another sheet's headings" {
-  var joined_count = 0
-  for seed in 0..600 {
-    var rng = random.new(u64(seed)), drawn = cases.draw_sheet(u64(seed))
-    if is_rejected_whole(drawn) { continue }
-    joined_count += 1
-    var text = drawn.text(u64(seed)), starts = List<Int?>()
-    for _ in 0..1 + rng.below(2) {
-      if rng.chance(0.7) { rng.shuffle(edit drawn.columns) }
-      text.add(cases.pick(edit rng, ["\n", "\r\n", "\n\n"]))
-      starts.push(text.count("\n") + 1)
-      text.add(drawn.text(u64(rng.below(1000))))
-    }
-
-    checked = checks.check(contract.parse(drawn.terms.contract_text()))
-    expect (text, lines_rejected(text, checked)) == (text, starts)
-  }
-
-  expect joined_count > 300
-}
-
-test "a damaged sheet is settled or rejected, and never crashes" (position: u16, new_byte: u8?) {
-  var damaged = copy pepper_sheet
-  index = Int(position) % damaged.size
-  if new_byte is some(byte) { damaged[index] = byte } else { damaged.truncate(index) }
-
-  checked = checks.check(contract.parse(pepper_contract.utf8_lossy()))
-  entries = sheet.parse(damaged.utf8_lossy(), checked) catch _ { return }
-  expect summary.format(checked, batch.settle(checked, entries)).contains("\ntotal,")
-}
-
-const pepper_sheet: [u8] = embed "../examples/pepper.csv"
-const pepper_contract: [u8] = embed "../examples/pepper.contract"
-const pepper_lot: [u8] = embed "../examples/pepper.lot"

@@ -1,4 +1,8 @@
+import random
+import ./cases
 import ./contract
+import ./model { is_rejected_whole }
+import ./problem { problems_from }
 
 const terms = "round to 1 kg up\nresult wet in %\nresult oil in ml/100g"
 
@@ -141,4 +145,26 @@ test "a later row is one of headings if, and only if, it has both 'lot' and 'del
       }
     }
   }
+}
+
+test "no lot is ever read by another sheet's headings" {
+  var joined_count = 0
+  for seed in 0..600 {
+    var rng = random.new(u64(seed)), drawn = cases.draw_sheet(u64(seed))
+    if is_rejected_whole(drawn) { continue }
+    joined_count += 1
+    var text = drawn.text(u64(seed)), expected = List<Text>()
+    for _ in 0..1 + rng.below(2) {
+      if rng.chance(0.7) { rng.shuffle(edit drawn.columns) }
+      text.add(cases.pick(edit rng, ["\n", "\r\n", "\n\n"]))
+      line = text.count("\n") + 1
+      expected.push("s:{line}: this is another row of headings: are two sheets joined?")
+      text.add(drawn.text(u64(rng.below(1000))))
+    }
+
+    checked = checks.check(contract.parse(drawn.terms.contract_text()))
+    expect (text, problems_from("s", () => parse(text, checked))) == (text, expected)
+  }
+
+  expect joined_count > 300
 }
