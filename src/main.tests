@@ -1,7 +1,26 @@
 // These tests run the real main on a simulated machine.
 import server/scenarios { CommandResult, run_command, start_command, write_file }
-import ./fixtures { pepper_contract, pepper_lot }
+import ./fixtures {
+  mixed_sheet, pepper_contract, pepper_headings, pepper_lot, short_contract, short_headings,
+  supplier_headings,
+}
 
+const capped_rate = "min(moisture - 12%, 3%)"
+
+const short_summary_headings = "lot,status,delivered (kg),cleaning (kg),cleaned (kg),drying (kg),"
+  + "total deducted (kg),payable (kg)"
+
+const pepper_summary_headings = "lot,status,delivered (kg),cleaning (kg),cleaned (kg),drying (kg),"
+  + "dried (kg),low_oil (kg),total deducted (kg),payable (kg)"
+
+const all_commands: List<Text> = [
+  "check contract",
+  "settle contract lot",
+  "batch contract a.csv",
+  "statement contract a.csv K-1",
+]
+
+// Starts with the pepper example in the files `contract` and `lot`.
 fn with_tool(scene: fn()) {
   scenarios.run(
     main,
@@ -9,6 +28,15 @@ fn with_tool(scene: fn()) {
     files: [("contract", pepper_contract), ("lot", pepper_lot)],
     scene,
   )
+}
+
+// The same, but with the short contract, and with `text` in `a.csv`.
+fn with_sheet(text: Str, scene: fn()) {
+  with_tool(() => {
+    write_file("contract", short_contract())
+    write_file("a.csv", text)
+    scene()
+  })
 }
 
 fn rejected(lines: [Str]) -> CommandResult {
@@ -82,18 +110,9 @@ test "a lot with a missing result gets no figures at all" with scenarios {
   })
 }
 
-const capped_contract = """
-  round to 0.01 kg half_up
-  result foreign_matter in %
-  result moisture in %
-  deduct cleaning = foreign_matter - 1% of delivered when foreign_matter > 1%
-  weight cleaned = delivered - cleaning
-  deduct drying = min(moisture - 12%, 3%) of cleaned when moisture > 12%
-  """
-
 test "a lot that gives a figure which the contract works out gets no figures" with scenarios {
   with_tool(() => {
-    write_file("contract", capped_contract)
+    write_file("contract", short_contract(capped_rate))
     results = "foreign_matter = 2.1%\nmoisture = 13.5%"
     write_file("lot", "delivered = 12500 kg\ncleaned = 12300 kg\n{results}")
     expect run_command("settle contract lot")
@@ -108,7 +127,7 @@ test "a lot that gives a figure which the contract works out gets no figures" wi
 
 test "a cap doesn't hide a result above 100%" with scenarios {
   with_tool(() => {
-    write_file("contract", capped_contract)
+    write_file("contract", short_contract(capped_rate))
     write_file("lot", "delivered = 12500 kg\nforeign_matter = 2.1%\nmoisture = 135%")
     expect run_command("settle contract lot")
       == rejected(["contract:3: 'moisture' can't be above 100%, but the lot gives 135%"])
@@ -175,9 +194,9 @@ test "a contract can be checked without a lot" with scenarios {
   })
 }
 
-test "a rate that's a plain number is rejected by both commands" with scenarios {
-  command = each("check contract", "settle contract lot")
-  with_tool(() => {
+test "a rate that's a plain number is rejected by every command" with scenarios {
+  command = each(all_commands)
+  with_sheet(mixed_sheet, () => {
     write_file("lot", "delivered = 12500 kg\nstones = 0.5 g/100g\nmoisture = 13.5%")
     for (result, rate, condition) in [
       ("stones in g/100g", "stones", "stones > 0.2 g/100g"),
@@ -241,39 +260,6 @@ test "a reader that goes away ends the tool with 141" with scenarios {
   })
 }
 
-const sheet_contract = """
-  round to 0.01 kg half_up
-  result foreign_matter in %
-  result moisture in %
-  deduct cleaning = foreign_matter - 1% of delivered when foreign_matter > 1%
-  weight cleaned = delivered - cleaning
-  deduct drying = (moisture - 12%) / 88% of cleaned when moisture > 12%
-  """
-
-const sheet_headings = "lot,delivered (kg),foreign_matter (%),moisture (%)"
-
-const mixed_sheet = """
-  {sheet_headings}
-  K-1,12500,2.1,13.5
-  K-2,8000,0.8,
-  K-3,4000,1.5,135
-  K-4,3000,<0.1,12.5
-  K-5,6000,1.0,12.0
-  K-6,5000,1.2,13
-  K-7,2200,0.5,14
-  K-6,5000,1.2,13
-  TOTAL,45700,1.2,13
-
-  """
-
-fn with_sheet(text: Str, scene: fn()) {
-  with_tool(() => {
-    write_file("contract", sheet_contract)
-    write_file("a.csv", text)
-    scene()
-  })
-}
-
 test "a sheet is settled as a spreadsheet saves it" with scenarios {
   saved = """
     \u{feff}supplier,moisture (%),lot,delivered (kg),foreign_matter (%)
@@ -284,7 +270,7 @@ test "a sheet is settled as a spreadsheet saves it" with scenarios {
 
     """
   expected = """
-    lot,status,delivered (kg),cleaning (kg),cleaned (kg),drying (kg),total deducted (kg),payable (kg)
+    {short_summary_headings}
     K-1,settled,12500.00,137.50,12362.50,210.72,348.22,12151.78
     "K-2, part ""b\"\"",settled,8000.00,0.00,8000.00,0.00,0.00,8000.00
     K-3,settled,4000.125,20.000,3980.125,18.090,38.090,3962.035
@@ -298,7 +284,7 @@ test "a sheet is settled as a spreadsheet saves it" with scenarios {
 
 test "rejected lots are listed with no figures, and their reasons are given" with scenarios {
   stdout = """
-    lot,status,delivered (kg),cleaning (kg),cleaned (kg),drying (kg),total deducted (kg),payable (kg)
+    {short_summary_headings}
     K-1,settled,12500.00,137.50,12362.50,210.72,348.22,12151.78
     K-2,rejected,,,,,,
     K-3,rejected,,,,,,
@@ -375,11 +361,11 @@ test "a sheet that's rejected as a whole gets no figures" with scenarios {
       "a.csv:1: the heading 'delivered (lb)' has to be 'delivered (kg)'",
     ),
     (
-      "{sheet_headings}\nK-1,12500,2.1,13.5\nK-2,8000,0,8,13.5\n",
+      "{short_headings}\nK-1,12500,2.1,13.5\nK-2,8000,0,8,13.5\n",
       "a.csv:3: the row has 5 cells, but the sheet has 4 headings",
     ),
-    ("{sheet_headings}\nK-1,12500,2.1,13.5\n\"K-2,1,1,1\n", "a.csv:3: a quote isn't closed"),
-    (sheet_headings, "a.csv: the sheet has no lots"),
+    ("{short_headings}\nK-1,12500,2.1,13.5\n\"K-2,1,1,1\n", "a.csv:3: a quote isn't closed"),
+    (short_headings, "a.csv: the sheet has no lots"),
   )
   command = each("batch contract a.csv", "statement contract a.csv K-1")
   with_sheet(text, () => {
@@ -438,7 +424,7 @@ test "there's no statement for a lot that batch would reject, or that isn't ther
 
 test "any name can be given for a statement, which is then what settle prints" with scenarios {
   name = each("-north", "--7", "K-2, part b", "é")
-  with_sheet("{sheet_headings}\n\" {name} \",12500,2.1,13.5", () => {
+  with_sheet("{short_headings}\n\" {name} \",12500,2.1,13.5", () => {
     alone = run_command("settle contract lot").stdout
     expect run_command("statement contract a.csv '{name}'")
       == CommandResult { stdout: "Lot {name}\n\n{alone}" }
@@ -459,7 +445,7 @@ test "a result below the lab's limit is settled, and shown with its sign" with s
 
     """
   with_tool(() => {
-    write_file("contract", sheet_contract)
+    write_file("contract", short_contract())
     write_file(
       "lot",
       "delivered = 8000 kg\nforeign_matter = <0.1%\nmoisture = 13.1%\nlead = <0.01 ppm\n",
@@ -530,7 +516,7 @@ test "a lot gets no figures from a limit that's misplaced, impossible or too hig
     ),
   )
   with_tool(() => {
-    write_file("contract", "{sheet_contract}\nresult ash in %")
+    write_file("contract", "{short_contract()}\nresult ash in %")
     write_file("lot", "delivered = {given}\nmoisture = 11%")
     expect run_command("settle contract lot") == rejected([message])
   })
@@ -538,7 +524,7 @@ test "a lot gets no figures from a limit that's misplaced, impossible or too hig
 
 test "a sheet's results may be below a limit, which a statement shows" with scenarios {
   text = """
-    {sheet_headings}
+    {short_headings}
     K-1,12500,2.1,13.5
     K-2,8000,<0.1,13.1
     K-3,4000,< 0.05%,12
@@ -546,7 +532,7 @@ test "a sheet's results may be below a limit, which a statement shows" with scen
 
     """
   listed = """
-    lot,status,delivered (kg),cleaning (kg),cleaned (kg),drying (kg),total deducted (kg),payable (kg)
+    {short_summary_headings}
     K-1,settled,12500.00,137.50,12362.50,210.72,348.22,12151.78
     K-2,settled,8000.00,0.00,8000.00,100.00,100.00,7900.00
     K-3,settled,4000.00,0.00,4000.00,0.00,0.00,4000.00
@@ -576,7 +562,7 @@ test "a sheet's results may be below a limit, which a statement shows" with scen
 
 test "a cell that only looks like a limit is still unreadable" with scenarios {
   text = """
-    {sheet_headings}
+    {short_headings}
     K-1,<5000,0.5,11
     K-2,5000,<0.00,11
     K-3,5000,<,11
@@ -588,7 +574,7 @@ test "a cell that only looks like a limit is still unreadable" with scenarios {
 
     """
   stdout = """
-    lot,status,delivered (kg),cleaning (kg),cleaned (kg),drying (kg),total deducted (kg),payable (kg)
+    {short_summary_headings}
     K-1,rejected,,,,,,
     K-2,rejected,,,,,,
     K-3,rejected,,,,,,
@@ -632,8 +618,6 @@ test "a rate that reaches its cap is settled on a limit, and one that doesn't is
   })
 }
 
-const pepper_headings = "lot,delivered (kg),foreign_matter (%),moisture (%),volatile_oil (ml/100g)"
-
 test "two sheets that are joined end to end get no figures" with scenarios {
   swapped = "lot,delivered (kg),moisture (%),foreign_matter (%),volatile_oil (ml/100g)"
   (mark, second) = (each("", "\u{feff}"), each(swapped, pepper_headings))
@@ -658,9 +642,6 @@ test "a second sheet's line is given even if it's wider, or its headings are quo
     expect run_command("batch contract a.csv") == rejected(["a.csv:3: {message}"])
   })
 }
-
-const pepper_summary_headings = "lot,status,delivered (kg),cleaning (kg),cleaned (kg),drying (kg),"
-  + "dried (kg),low_oil (kg),total deducted (kg),payable (kg)"
 
 test "a sum row isn't paid, wherever its name has 'total'" with scenarios {
   text = """
@@ -698,9 +679,6 @@ test "a sum row isn't paid, wherever its name has 'total'" with scenarios {
       == rejected(["a.csv:6: lot 'Grand Total': a row with this name is taken for a sum row"])
   })
 }
-
-const supplier_headings =
-  "lot,supplier,delivered (kg),foreign_matter (%),moisture (%)," + "volatile_oil (ml/100g)"
 
 test "a sheet with ditto marks gets no figures" with scenarios {
   text = """
@@ -755,12 +733,7 @@ test "every command rejects a contract with a clause that can never apply" with 
     """
   with_sheet(mixed_sheet, () => {
     write_file("contract", terms)
-    for command in [
-      "check contract",
-      "settle contract lot",
-      "batch contract a.csv",
-      "statement contract a.csv K-1",
-    ] {
+    for command in all_commands {
       expect run_command(command) == rejected([
         "contract:4: the clause can never apply: no value of 'moisture' meets its conditions",
       ])
