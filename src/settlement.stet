@@ -2,7 +2,7 @@
 //
 // Every weight here is a whole count of the same decimal place. A deduction is rounded once, and
 // from then on weights are only subtracted, so they add up exactly.
-part proofs/settlement
+part settlement/rules, settlement/theorems, proofs/settlement
 
 import big { Integer }
 import ./availability
@@ -39,188 +39,6 @@ type Refusal =
   | rate_above_whole
   | rounded_above_basis
   | exceeds_delivered
-
-pub spec fn deducted(figure: Figure) -> Int {
-  if figure is :deduction(charge) { charge.amount.value() } else { 0 }
-}
-
-// The figure for the definition of `name`, if it's among those `above`.
-spec fn figure_named(name: Str, checked: CheckedContract, above: [Figure]) -> Figure? {
-  above.get(try checked.index.get(name))
-}
-
-spec fn weight_of(
-  name: Str,
-  checked: CheckedContract,
-  delivered: Integer,
-  above: [Figure],
-) -> Int? {
-  if name == delivered_name { return delivered.value() }
-  if figure_named(name, checked, above) is some(:weight(weight)) { weight.value() } else { none }
-}
-
-spec fn is_remainder(
-  weight: Integer,
-  remainder: Remainder,
-  checked: CheckedContract,
-  delivered: Integer,
-  above: [Figure],
-) -> Bool {
-  start = weight_of(remainder.start, checked, delivered, above) else return false
-  are_deductions(remainder.less, checked, above)
-    and weight.value() == start - total_named(remainder.less, checked, above)
-}
-
-spec fn are_deductions(names: [Text], checked: CheckedContract, above: [Figure]) -> Bool {
-  every name in names { figure_named(name, checked, above) is some(:deduction(_)) }
-}
-
-spec fn total_named(names: [Text], checked: CheckedContract, above: [Figure]) -> Int {
-  names.sum(name => deducted_by(name, checked, above))
-}
-
-spec fn deducted_by(name: Str, checked: CheckedContract, above: [Figure]) -> Int {
-  if figure_named(name, checked, above) is some(figure) { deducted(figure) } else { 0 }
-}
-
-// It's none if a result that's given with `<` may or may not meet the condition.
-spec fn is_met(condition: Condition, lot: Lot) -> Bool? {
-  measured = try lot.results.get(condition.result_name)
-  threshold = condition.threshold
-  excess = measured.quantity.number.digits.value() * threshold.divisor()
-    - threshold.number.digits.value() * measured.quantity.divisor()
-  if not measured.is_limit {
-    return match condition.comparison {
-      :above => excess > 0
-      :at_least => excess >= 0
-      :below => excess < 0
-      :at_most => excess <= 0
-    }
-  }
-
-  // The result is below any threshold that its limit doesn't pass, and is never below zero.
-  match condition.comparison {
-    :above | :at_least if excess <= 0 => false
-    :below | :at_most if excess <= 0 => true
-    :at_least if threshold.number.digits.value() == 0 => true
-    :below if threshold.number.digits.value() == 0 => false
-    else => none
-  }
-}
-
-spec fn applies(deduction: Deduction, lot: Lot) -> Bool {
-  every condition in deduction.conditions { is_met(condition, lot) == true }
-}
-
-spec fn is_ruled_out(deduction: Deduction, lot: Lot) -> Bool {
-  any condition in deduction.conditions { is_met(condition, lot) == false }
-}
-
-spec fn is_within_thresholds(lot: Lot, checked: CheckedContract) -> Bool {
-  every definition in checked.contract.definitions {
-    if definition.meaning is :deduction(deduction) { is_ruled_out(deduction, lot) }
-  }
-}
-
-spec fn is_charge_for(
-  charge: Charge,
-  deduction: Deduction,
-  lot: Lot,
-  step: Integer,
-  round: Round,
-) -> Bool {
-  amount = charge.amount.value()
-  basis = charge.basis.value()
-  rate = charge.rate else return is_ruled_out(deduction, lot) and amount == 0
-  applies(deduction, lot)
-    and deduction.rate.has_one_value(lot.results)
-    and deduction.rate.value(lot.results) == rate.value()
-    and 0 <= rate.numerator.value() <= rate.denominator.value()
-    and 0 <= amount <= basis
-    and is_rounded(
-      amount,
-      rate.numerator.value() * basis,
-      rate.denominator.value(),
-      step.value(),
-      round,
-    )
-}
-
-// The clause may apply, but that or its rate is left open by a result that's given with `<`. Or its
-// rate isn't from 0 to 100%, or is rounded to more than its basis.
-spec fn is_refused(
-  deduction: Deduction,
-  basis: Integer,
-  lot: Lot,
-  step: Integer,
-  round: Round,
-) -> Bool {
-  if is_ruled_out(deduction, lot) { return false }
-  if not applies(deduction, lot) or not deduction.rate.has_one_value(lot.results) { return true }
-  rate = deduction.rate.value(lot.results) else return true
-  not 0 <= rate.top <= rate.bottom or any amount: Integer {
-    amount.value() > basis.value()
-      and is_rounded(amount.value(), rate.top * basis.value(), rate.bottom, step.value(), round)
-  }
-}
-
-// Whether `figure` is right for `meaning`, given the figures above it.
-spec fn is_figure_for(
-  figure: Figure,
-  meaning: Meaning,
-  checked: CheckedContract,
-  lot: Lot,
-  delivered: Integer,
-  step: Integer,
-  above: [Figure],
-) -> Bool {
-  match meaning {
-    :lab_result(_) => figure is :lab_result
-    :weight(remainder) =>
-      figure is :weight(weight) and is_remainder(weight, remainder, checked, delivered, above)
-    :deduction(deduction) => figure is :deduction(charge)
-      and weight_of(deduction.basis, checked, delivered, above) == charge.basis.value()
-      and is_charge_for(charge, deduction, lot, step, checked.contract.rounding.mode.round)
-  }
-}
-
-// Whether these are the right figures for the contract's first definitions.
-spec fn are_figures_for(
-  figures: [Figure],
-  checked: CheckedContract,
-  lot: Lot,
-  delivered: Integer,
-  step: Integer,
-) -> Bool {
-  definitions = checked.contract.definitions
-  figures.size <= definitions.size and every at, figure in figures {
-    is_figure_for(figure, definitions[at].meaning, checked, lot, delivered, step, figures[..at])
-  }
-}
-
-// All the rules for settling a lot.
-pub spec fn is_settlement_of(settled: Settlement, checked: CheckedContract, lot: Lot) -> Bool {
-  Settlement { places, step, delivered, figures, payable } = settled
-  stated_step = checked.contract.rounding.step
-
-  // The lot has every result that a clause names, and is in the contract's units. It has no
-  // declared result above 100%, and no figure that the contract works out.
-  availability.is_available(lot, checked.contract)
-    // The delivered weight is the lot's, and the step is the contract's.
-    and places == max(lot.delivered.number.places, stated_step.places)
-    and delivered.value() == lot.delivered.number.scaled_to(places)
-    and step.value() == stated_step.scaled_to(places)
-    // Every deduction and weight is worked out from just the figures that it names.
-    and figures.size == checked.contract.definitions.size
-    and are_figures_for(figures, checked, lot, delivered, step)
-    // The deductions account for all of the difference, and never leave less than nothing.
-    and figures.sum(deducted) == delivered.value() - payable.value()
-    and 0 <= payable.value() <= delivered.value()
-}
-
-pub spec fn can_be_settled(checked: CheckedContract, lot: Lot) -> Bool {
-  any settled: Settlement { is_settlement_of(settled, checked, lot) }
-}
 
 pub fn settle(checked: CheckedContract, lot: Lot) -> Settlement {
   claim if succeeds { is_settlement_of(result, checked, lot) }
@@ -276,98 +94,6 @@ pub fn settle(checked: CheckedContract, lot: Lot) -> Settlement {
   }
 
   Settlement { places, step, delivered, figures, payable }
-}
-
-// No deduction is negative or more than its basis, and no named weight is less than the payable
-// weight or more than was delivered.
-pub proof fn figures_are_in_range(settled: Settlement, checked: CheckedContract, lot: Lot) {
-  require is_settlement_of(settled, checked, lot)
-  claim every at, figure in settled.figures {
-    match figure {
-      :lab_result => true
-      :deduction(charge) => 0 <= charge.amount.value() <= charge.basis.value()
-      :weight(weight) => settled.payable.value() <= weight.value() <= settled.delivered.value()
-    }
-  } by {
-    name = checked.contract.definitions[at].name
-    weight_is_in_range(name, settled.figures, checked, lot, settled.delivered, settled.step)
-  }
-}
-
-// A result is never compared with a threshold in another unit.
-pub proof fn units_agree(settled: Settlement, checked: CheckedContract, lot: Lot) {
-  require is_settlement_of(settled, checked, lot)
-  claim every definition in checked.contract.definitions {
-    if definition.meaning is :deduction(deduction) {
-      every condition in deduction.conditions {
-        lot.results.get(condition.result_name)?.quantity.unit == condition.threshold.unit
-      }
-    }
-  }
-}
-
-// Nothing is paid on a percentage above 100, unless the contract has never heard of its name.
-pub proof fn percentages_are_possible(settled: Settlement, checked: CheckedContract, lot: Lot) {
-  require is_settlement_of(settled, checked, lot)
-  claim every name, measured in lot.results {
-    given = measured.quantity
-    if given.unit == "%" and checked.index.has(name) {
-      given.number.digits.value() <= 100 * big.power(10, given.number.places)
-    }
-  }
-}
-
-// Nobody gains or loses by a lab's limit. Whatever the true results are, each clause would deduct
-// just the same from its basis.
-pub proof fn limits_change_no_deduction(
-  settled: Settlement,
-  checked: CheckedContract,
-  lot: Lot,
-  actual: Lot,
-) {
-  spec round = checked.contract.rounding.mode.round
-
-  require is_settlement_of(settled, checked, lot), could_be(lot.results, actual.results)
-
-  claim every at, definition in checked.contract.definitions {
-    if definition.meaning is :deduction(deduction) {
-      settled.figures[at] is :deduction(charge)
-        and is_due(charge, deduction, actual, settled.step, round)
-    }
-  } by {
-    if definition.meaning is :deduction(deduction) and settled.figures[at] is :deduction(charge) {
-      charge_is_due(charge, deduction, lot, actual, settled.step, round)
-    }
-  }
-}
-
-// The amount is nothing if a condition fails, and otherwise the rate's share of the basis.
-spec fn is_due(
-  charge: Charge,
-  deduction: Deduction,
-  lot: Lot,
-  step: Integer,
-  round: Round,
-) -> Bool {
-  amount = charge.amount.value()
-  if is_ruled_out(deduction, lot) { return amount == 0 }
-  applies(deduction, lot)
-    and deduction.rate.value(lot.results) is some(rate)
-    and is_rounded(amount, rate.top * charge.basis.value(), rate.bottom, step.value(), round)
-}
-
-// The rules leave no choice, so `settle` gives the only settlement that meets them.
-pub proof fn settlement_is_unique(
-  a: Settlement,
-  b: Settlement,
-  checked: CheckedContract,
-  lot: Lot,
-) {
-  require is_settlement_of(a, checked, lot), is_settlement_of(b, checked, lot)
-  claim a == b
-
-  settlement_starts_with(a, b.figures, checked, lot, b.delivered, b.step)
-  a.payable.equals_by_value(b.payable)
 }
 
 fn weight_named(
