@@ -2,17 +2,17 @@
 //
 // Every weight here is a whole count of the same decimal place. A deduction is rounded once, and
 // from then on weights are only subtracted, so they add up exactly.
-part settlement/rules, settlement/theorems, proofs/settlement
+part settlement/rules, settlement/theorems, settlement/wording, proofs/settlement
 
 import big { Integer }
 import ./availability
 import ./bounds
 import ./checks { CheckedContract }
 import ./contract { Comparison, Condition, Deduction, Definition, Meaning, Remainder }
-import ./formula { Formula }
+import ./formula
 import ./fraction { Fraction, Rational, is_rounded }
 import ./lot { Lot, delivered_name }
-import ./measurement { could_be, is_limit_in }
+import ./measurement { Measurement, could_be }
 import ./numeral { Numeral }
 import ./problem { Problem, Rejected }
 import ./soundness { subtracted_to_make }
@@ -30,15 +30,6 @@ pub type Figure = lab_result | weight(Integer) | deduction(Charge)
 
 // `rate` is none if the clause doesn't apply to this lot.
 pub data Charge { basis: Integer, rate: Fraction?, amount: Integer }
-
-type Refusal =
-  | undecided(question: Text)
-  | rate_not_fixed(Formula)
-  | division_by_zero
-  | negative_rate
-  | rate_above_whole
-  | rounded_above_basis
-  | exceeds_delivered
 
 pub fn settle(checked: CheckedContract, lot: Lot) -> Settlement {
   claim if succeeds { is_settlement_of(result, checked, lot) }
@@ -79,7 +70,7 @@ pub fn settle(checked: CheckedContract, lot: Lot) -> Settlement {
         basis = weight_named(deduction.basis, checked, delivered, figures)
         charge = charge_for(deduction, basis, lot, step, rounding.mode.round) catch refusal {
           proof refusal_is_final(deduction, basis, figures, checked, lot, delivered, step)
-          fail refusal.rejection(definition, lot)
+          fail refusal.rejection(definition)
         }
 
         payable = payable.sub(charge.amount)
@@ -87,7 +78,7 @@ pub fn settle(checked: CheckedContract, lot: Lot) -> Settlement {
         if payable.negative {
           proof fraction.negative_is_below_zero(payable)
           proof excess_is_final(figures, checked, lot, delivered, step)
-          fail Refusal.exceeds_delivered.rejection(definition, lot)
+          fail Refusal.exceeds_delivered.rejection(definition)
         }
       }
     }
@@ -145,17 +136,13 @@ fn charge_for(
   claim if fails { is_refused(deduction, basis, lot, step, round) }
 
   // The rate is only evaluated if the clause applies, so a condition can guard a division.
-  if deduction.conditions.any(condition => holds(condition, lot) == false) {
+  if not all_hold(deduction.conditions, lot) {
     return Charge { basis, rate: none, amount: Integer.from_int(0) }
   }
 
-  for condition in deduction.conditions {
-    if is_limit_in(lot.results, condition.result_name) and holds(condition, lot) is none {
-      fail Refusal.undecided(describe(condition, lot, "is"))
-    }
+  if not deduction.rate.is_fixed(lot.results) {
+    fail Refusal.rate_not_fixed(deduction.rate.limits_in(lot.results))
   }
-
-  if not deduction.rate.is_fixed(lot.results) { fail Refusal.rate_not_fixed(deduction.rate) }
 
   rate = deduction.rate.evaluate(lot.results) catch reason {
     match reason {
@@ -171,6 +158,25 @@ fn charge_for(
   if amount.compare(basis) > 0 { fail Refusal.rounded_above_basis }
 
   Charge { basis, rate, amount }
+}
+
+// Fails if a condition is left open, unless another one rules the clause out anyway.
+fn all_hold(conditions: [Condition], lot: Lot) -> Bool {
+  proved require every condition in conditions { lot.results.has(condition.result_name) }
+
+  var first_open: Int? = none
+  for at, condition in conditions {
+    answer = holds(condition, lot)
+    if answer == false { return false }
+    if answer is none and first_open is none { first_open = at }
+  }
+
+  if first_open is some(at) {
+    open = conditions[at]
+    fail Refusal.undecided(open, lot.results[open.result_name])
+  }
+
+  true
 }
 
 // The lot has to give the result that the condition names. Returns none if that's given with `<`,
@@ -197,37 +203,4 @@ fn accepts(comparison: Comparison, order: Int) -> Bool {
     :below => order < 0
     :at_most => order <= 0
   }
-}
-
-// Puts the lot's result and the condition in a sentence, as in "moisture 13% is above 12%".
-pub fn describe(condition: Condition, lot: Lot, verb: Str) -> Text {
-  name = condition.result_name
-  measured = lot.results[name].text()
-  "{name} {measured} {verb} {condition.comparison.words} {condition.threshold.text()}"
-}
-
-fn Refusal.reason(self, lot: Lot) -> Text {
-  match self {
-    :undecided(question) => "depends on whether {question}"
-    :rate_not_fixed(rate) => {
-      var limits = List<Text>()
-      for name in rate.result_names() {
-        if lot.results.get(name) is some(measured) and measured.is_limit {
-          limits.push_unique("{name} {measured.text()}")
-        }
-      }
-
-      "has a rate that can't be worked out from {limits.join(" and ")}"
-    }
-    :division_by_zero => "divides by zero"
-    :negative_rate => "has a negative rate"
-    :rate_above_whole => "has a rate above 100%"
-    :rounded_above_basis => "is more than its basis once it's rounded"
-    :exceeds_delivered => "takes the deductions past the delivered weight"
-  }
-}
-
-fn Refusal.rejection(self, definition: Definition, lot: Lot) -> Rejected {
-  message = "for this lot, deduction '{definition.name}' {@reason(lot)}"
-  Rejected { problems: [Problem { line: definition.line, message }] }
 }

@@ -147,13 +147,15 @@ fn table_rows(checked: CheckedContract, lot: Lot, settled: Settlement) -> List<L
 
 fn explain(deduction: Deduction, charge: Charge, lot: Lot) -> Text {
   if charge.rate is some(rate) {
-    met = deduction.conditions.map(condition => describe(condition, lot, "is"))
+    met = deduction.conditions.map(
+      condition => describe(condition, lot.results[condition.result_name], "is")
+    )
     return "{format_rate(rate)} of {deduction.basis}, as {met.join(" and ")}"
   }
 
   unmet = deduction.conditions.first_where(condition => settlement.holds(condition, lot) == false)
     else panic("a clause only has no rate if one of its conditions fails")
-  "none of {deduction.basis}, as {describe(unmet, lot, "is not")}"
+  "none of {deduction.basis}, as {describe(unmet, lot.results[unmet.result_name], "is not")}"
 }
 
 fn format_rate(rate: Fraction) -> Text {

@@ -39,6 +39,16 @@ pub fn Formula.is_fixed(self, results: Map<Text, Measurement>) -> Bool {
     or (@span(results) is some(span) and span.is_one_number())
 }
 
+// The results that the formula names and that are given with `<`, in the order that it names them.
+pub fn Formula.limits_in(self, results: Map<Text, Measurement>) -> Map<Text, Measurement> {
+  var limits = Map<Text, Measurement>()
+  for term in @terms {
+    if term is :lab_result(name) and is_limit_in(results, name) { limits[name] = results[name] }
+  }
+
+  limits
+}
+
 // Bounds the formula's value. Returns none if it lacks a result, or may divide by zero.
 fn Formula.span(self, results: Map<Text, Measurement>) -> Span? {
   claim bounds_after(@terms, results)?.last()
