@@ -31,6 +31,15 @@ pub type Figure = lab_result | weight(Integer) | deduction(Charge)
 // `rate` is none if the clause doesn't apply to this lot.
 pub data Charge { basis: Integer, rate: Fraction?, amount: Integer }
 
+// What one lot's figures are worked out from. `step` and `round` are the contract's rounding.
+data Inputs {
+  checked: read CheckedContract,
+  lot: read Lot,
+  delivered: read Integer,
+  step: read Integer,
+  round: Round,
+}
+
 pub fn settle(checked: CheckedContract, lot: Lot) -> Settlement {
   claim if succeeds { is_settlement_of(result, checked, lot) }
 
@@ -53,23 +62,24 @@ pub fn settle(checked: CheckedContract, lot: Lot) -> Settlement {
   places = max(lot.delivered.number.places, rounding.step.places)
   step = rounding.step.units(places)
   delivered = lot.delivered.number.units(places)
+  inputs = Inputs { checked, lot, delivered, step, round: rounding.mode.round }
   var figures = List<Figure>(), payable = delivered
   for done, definition in checked.contract.definitions {
     invariant figures.size == done and 0 <= payable.value() <= delivered.value()
     invariant figures.sum(deducted) == delivered.value() - payable.value()
-    invariant are_figures_for(figures, checked, lot, delivered, step)
+    invariant are_figures_for(figures, inputs)
     invariant if is_within_thresholds(lot, checked) { payable.value() == delivered.value() }
 
-    proof sources_are_known(figures, checked, lot, delivered, step)
+    proof sources_are_known(figures, inputs)
 
     match definition.meaning {
       :lab_result(_) => figures.push(:lab_result)
-      :weight(remainder) => figures.push(:weight(remaining(remainder, checked, delivered, figures)))
+      :weight(remainder) => figures.push(:weight(remaining(remainder, inputs, figures)))
       :deduction(deduction) => {
-        proof weight_is_in_range(deduction.basis, figures, checked, lot, delivered, step)
-        basis = weight_named(deduction.basis, checked, delivered, figures)
-        charge = charge_for(deduction, basis, lot, step, rounding.mode.round) catch refusal {
-          proof refusal_is_final(deduction, basis, figures, checked, lot, delivered, step)
+        proof weight_is_in_range(deduction.basis, figures, inputs)
+        basis = weight_named(deduction.basis, inputs, figures)
+        charge = charge_for(deduction, basis, inputs) catch refusal {
+          proof refusal_is_final(deduction, basis, figures, inputs)
           fail refusal.rejection(definition)
         }
 
@@ -77,7 +87,7 @@ pub fn settle(checked: CheckedContract, lot: Lot) -> Settlement {
         figures.push(:deduction(charge))
         if payable.negative {
           proof fraction.negative_is_below_zero(payable)
-          proof excess_is_final(figures, checked, lot, delivered, step)
+          proof excess_is_final(figures, inputs)
           fail Refusal.exceeds_delivered.rejection(definition)
         }
       }
@@ -87,53 +97,39 @@ pub fn settle(checked: CheckedContract, lot: Lot) -> Settlement {
   Settlement { places, step, delivered, figures, payable }
 }
 
-fn weight_named(
-  name: Str,
-  checked: CheckedContract,
-  delivered: Integer,
-  above: [Figure],
-) -> Integer {
-  proved require weight_of(name, checked, delivered, above) is not none
-  claim weight_of(name, checked, delivered, above) == result.value()
+fn weight_named(name: Str, inputs: Inputs, above: [Figure]) -> Integer {
+  proved require weight_of(name, inputs, above) is not none
+  claim weight_of(name, inputs, above) == result.value()
 
-  if name == delivered_name { return delivered }
-  :weight(weight) = above[checked.index[name]] else panic("the contract was checked")
+  if name == delivered_name { return inputs.delivered }
+  :weight(weight) = above[inputs.checked.index[name]] else panic("the contract was checked")
   weight
 }
 
-fn remaining(
-  remainder: Remainder,
-  checked: CheckedContract,
-  delivered: Integer,
-  above: [Figure],
-) -> Integer {
-  proved require weight_of(remainder.start, checked, delivered, above) is not none
-  proved require are_deductions(remainder.less, checked, above)
-  claim is_remainder(result, remainder, checked, delivered, above)
+fn remaining(remainder: Remainder, inputs: Inputs, above: [Figure]) -> Integer {
+  proved require weight_of(remainder.start, inputs, above) is not none
+  proved require are_deductions(remainder.less, inputs.checked, above)
+  claim is_remainder(result, remainder, inputs, above)
 
-  var left = weight_named(remainder.start, checked, delivered, above)
+  var left = weight_named(remainder.start, inputs, above)
   for name in remainder.less {
-    :deduction(charge) = above[checked.index[name]] else panic("the contract was checked")
+    :deduction(charge) = above[inputs.checked.index[name]] else panic("the contract was checked")
     left = left.sub(charge.amount)
   }
 
   left
 }
 
-fn charge_for(
-  deduction: Deduction,
-  basis: Integer,
-  lot: Lot,
-  step: Integer,
-  round: Round,
-) -> Charge {
-  proved require basis.value() >= 0, step.value() > 0
-  proved require availability.has_results_for(lot, deduction)
+fn charge_for(deduction: Deduction, basis: Integer, inputs: Inputs) -> Charge {
+  proved require basis.value() >= 0, inputs.step.value() > 0
+  proved require availability.has_results_for(inputs.lot, deduction)
   claim if succeeds {
-    result.basis == basis and is_charge_for(result, deduction, lot, step, round)
+    result.basis == basis and is_charge_for(result, deduction, inputs)
   }
 
-  claim if fails { is_refused(deduction, basis, lot, step, round) }
+  claim if fails { is_refused(deduction, basis, inputs) }
+
+  Inputs { lot, step, round, .. } = inputs
 
   // The rate is only evaluated if the clause applies, so a condition can guard a division.
   if not all_hold(deduction.conditions, lot) {

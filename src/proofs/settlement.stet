@@ -2,71 +2,50 @@
 part of settlement
 
 // The weight and the deductions that the next definition names have their figures already.
-proof fn sources_are_known(
-  figures: [Figure],
-  checked: CheckedContract,
-  lot: Lot,
-  delivered: Integer,
-  step: Integer,
-) {
-  spec definitions = checked.contract.definitions
+proof fn sources_are_known(figures: [Figure], inputs: Inputs) {
+  spec definitions = inputs.checked.contract.definitions
 
-  require figures.size < definitions.size, are_figures_for(figures, checked, lot, delivered, step)
+  require figures.size < definitions.size, are_figures_for(figures, inputs)
 
   claim match definitions[figures.size].meaning {
     :lab_result(_) => true
-    :deduction(deduction) => weight_of(deduction.basis, checked, delivered, figures) is not none
-    :weight(remainder) => weight_of(remainder.start, checked, delivered, figures) is not none
-      and are_deductions(remainder.less, checked, figures)
+    :deduction(deduction) => weight_of(deduction.basis, inputs, figures) is not none
+    :weight(remainder) => weight_of(remainder.start, inputs, figures) is not none
+      and are_deductions(remainder.less, inputs.checked, figures)
   }
 }
 
 // A weight is the delivered one less some of the deductions, each taken once. So it's at least what
 // all of them leave.
-proof fn weight_is_in_range(
-  name: Str,
-  figures: [Figure],
-  checked: CheckedContract,
-  lot: Lot,
-  delivered: Integer,
-  step: Integer,
-) {
-  require are_figures_for(figures, checked, lot, delivered, step)
-  claim if weight_of(name, checked, delivered, figures) is some(weight) {
-    delivered.value() - figures.sum(deducted) <= weight <= delivered.value()
+proof fn weight_is_in_range(name: Str, figures: [Figure], inputs: Inputs) {
+  require are_figures_for(figures, inputs)
+  claim if weight_of(name, inputs, figures) is some(weight) {
+    inputs.delivered.value() - figures.sum(deducted) <= weight <= inputs.delivered.value()
   }
 
-  definitions = checked.contract.definitions
+  definitions = inputs.checked.contract.definitions
   subtracted = subtracted_to_make(name, definitions, figures.size)
-  weight_is_delivered_less(name, figures.size, figures, checked, lot, delivered, step)
+  weight_is_delivered_less(name, figures.size, figures, inputs)
   prove every other in subtracted { subtracted.count_of(other) <= 1 } by {
-    subtracted_at_most_once(other, name, figures.size, checked)
+    subtracted_at_most_once(other, name, figures.size, inputs.checked)
   }
 
-  some_are_at_most_all(subtracted, figures, checked)
+  some_are_at_most_all(subtracted, figures, inputs.checked)
 }
 
-proof fn weight_is_delivered_less(
-  name: Str,
-  at: Int,
-  figures: [Figure],
-  checked: CheckedContract,
-  lot: Lot,
-  delivered: Integer,
-  step: Integer,
-) {
-  require 0 <= at <= figures.size, are_figures_for(figures, checked, lot, delivered, step)
+proof fn weight_is_delivered_less(name: Str, at: Int, figures: [Figure], inputs: Inputs) {
+  require 0 <= at <= figures.size, are_figures_for(figures, inputs)
   decreases at
-  claim if weight_of(name, checked, delivered, figures[..at]) is some(weight) {
-    subtracted = subtracted_to_make(name, checked.contract.definitions, at)
-    weight == delivered.value() - total_named(subtracted, checked, figures)
+  claim if weight_of(name, inputs, figures[..at]) is some(weight) {
+    subtracted = subtracted_to_make(name, inputs.checked.contract.definitions, at)
+    weight == inputs.delivered.value() - total_named(subtracted, inputs.checked, figures)
   }
 
-  index = checked.index.get(name) else return
-  if index < at and checked.contract.definitions[index].meaning is :weight(remainder) {
-    weight_is_delivered_less(remainder.start, index, figures, checked, lot, delivered, step)
-    prove total_named(remainder.less, checked, figures[..index])
-      == total_named(remainder.less, checked, figures)
+  index = inputs.checked.index.get(name) else return
+  if index < at and inputs.checked.contract.definitions[index].meaning is :weight(remainder) {
+    weight_is_delivered_less(remainder.start, index, figures, inputs)
+    prove total_named(remainder.less, inputs.checked, figures[..index])
+      == total_named(remainder.less, inputs.checked, figures)
   }
 }
 
@@ -106,103 +85,76 @@ proof fn last_figure_adds(names: [Text], figures: [Figure], checked: CheckedCont
 }
 
 // Any settlement begins with the figures so far, so there's none if the next clause is refused.
-proof fn refusal_is_final(
-  deduction: Deduction,
-  basis: Integer,
-  figures: [Figure],
-  checked: CheckedContract,
-  lot: Lot,
-  delivered: Integer,
-  step: Integer,
-) {
-  spec round = checked.contract.rounding.mode.round
+proof fn refusal_is_final(deduction: Deduction, basis: Integer, figures: [Figure], inputs: Inputs) {
+  require is_start_of_settlement(figures, inputs)
+  require figures.size < inputs.checked.contract.definitions.size
+  require identical(
+    inputs.checked.contract.definitions[figures.size].meaning,
+    :deduction(deduction),
+  )
+  require weight_of(deduction.basis, inputs, figures) == basis.value()
+  require is_refused(deduction, basis, inputs)
 
-  require is_start_of_settlement(figures, checked, lot, delivered, step)
-  require figures.size < checked.contract.definitions.size
-  require identical(checked.contract.definitions[figures.size].meaning, :deduction(deduction))
-  require weight_of(deduction.basis, checked, delivered, figures) == basis.value()
-  require is_refused(deduction, basis, lot, step, round)
+  claim not can_be_settled(inputs.checked, inputs.lot)
 
-  claim not can_be_settled(checked, lot)
-
-  prove every settled: Settlement { not is_settlement_of(settled, checked, lot) } by {
-    if is_settlement_of(settled, checked, lot) {
-      settlement_starts_with(settled, figures, checked, lot, delivered, step)
+  prove every settled: Settlement { not is_settlement_of(settled, inputs.checked, inputs.lot) } by {
+    if is_settlement_of(settled, inputs.checked, inputs.lot) {
+      settlement_starts_with(settled, figures, inputs)
       if settled.figures[figures.size] is :deduction(charge) {
-        charge_is_not_refused(charge, deduction, basis, lot, step, round)
+        charge_is_not_refused(charge, deduction, basis, inputs)
       }
     }
   }
 }
 
 // Later deductions can't be negative, so there's none if those so far are too much already.
-proof fn excess_is_final(
-  figures: [Figure],
-  checked: CheckedContract,
-  lot: Lot,
-  delivered: Integer,
-  step: Integer,
-) {
-  require is_start_of_settlement(figures, checked, lot, delivered, step)
-  require figures.sum(deducted) > delivered.value()
-  claim not can_be_settled(checked, lot)
+proof fn excess_is_final(figures: [Figure], inputs: Inputs) {
+  require is_start_of_settlement(figures, inputs)
+  require figures.sum(deducted) > inputs.delivered.value()
+  claim not can_be_settled(inputs.checked, inputs.lot)
 
-  prove every settled: Settlement { not is_settlement_of(settled, checked, lot) } by {
-    if is_settlement_of(settled, checked, lot) {
-      settlement_starts_with(settled, figures, checked, lot, delivered, step)
+  prove every settled: Settlement { not is_settlement_of(settled, inputs.checked, inputs.lot) } by {
+    if is_settlement_of(settled, inputs.checked, inputs.lot) {
+      settlement_starts_with(settled, figures, inputs)
       prove every figure in settled.figures { deducted(figure) >= 0 }
     }
   }
 }
 
-spec fn is_start_of_settlement(
-  figures: [Figure],
-  checked: CheckedContract,
-  lot: Lot,
-  delivered: Integer,
-  step: Integer,
-) -> Bool {
-  stated_step = checked.contract.rounding.step
-  places = max(lot.delivered.number.places, stated_step.places)
-  delivered.value() == lot.delivered.number.scaled_to(places)
-    and step.value() == stated_step.scaled_to(places)
-    and are_figures_for(figures, checked, lot, delivered, step)
+spec fn is_start_of_settlement(figures: [Figure], inputs: Inputs) -> Bool {
+  stated_step = inputs.checked.contract.rounding.step
+  places = max(inputs.lot.delivered.number.places, stated_step.places)
+  inputs.delivered.value() == inputs.lot.delivered.number.scaled_to(places)
+    and inputs.step.value() == stated_step.scaled_to(places)
+    and inputs.round == inputs.checked.contract.rounding.mode.round
+    and are_figures_for(figures, inputs)
 }
 
-proof fn settlement_starts_with(
-  settled: Settlement,
-  figures: [Figure],
-  checked: CheckedContract,
-  lot: Lot,
-  delivered: Integer,
-  step: Integer,
-) {
-  require is_settlement_of(settled, checked, lot)
-  require is_start_of_settlement(figures, checked, lot, delivered, step)
-  claim settled.delivered == delivered and settled.step == step
+proof fn settlement_starts_with(settled: Settlement, figures: [Figure], inputs: Inputs) {
+  require is_settlement_of(settled, inputs.checked, inputs.lot)
+  require is_start_of_settlement(figures, inputs)
+  claim settled.delivered == inputs.delivered and settled.step == inputs.step
   claim settled.figures[..figures.size] == figures
 
-  delivered.equals_by_value(settled.delivered)
-  step.equals_by_value(settled.step)
-  figures_are_unique(figures, settled.figures, checked, lot, delivered, step)
+  inputs.delivered.equals_by_value(settled.delivered)
+  inputs.step.equals_by_value(settled.step)
+  figures_are_unique(figures, settled.figures, inputs)
 }
 
 proof fn charge_is_not_refused(
   charge: Charge,
   deduction: Deduction,
   basis: Integer,
-  lot: Lot,
-  step: Integer,
-  round: Round,
+  inputs: Inputs,
 ) {
-  require charge.basis.value() == basis.value(), is_charge_for(charge, deduction, lot, step, round)
-  claim not is_refused(deduction, basis, lot, step, round)
+  require charge.basis.value() == basis.value(), is_charge_for(charge, deduction, inputs)
+  claim not is_refused(deduction, basis, inputs)
 
-  rate = deduction.rate.value(lot.results) else return
+  rate = deduction.rate.value(inputs.lot.results) else return
   if charge.rate is none { return }
   dividend = rate.top * basis.value()
   prove every amount: Integer {
-    if is_rounded(amount.value(), dividend, rate.bottom, step.value(), round) {
+    if is_rounded(amount.value(), dividend, rate.bottom, inputs.step.value(), inputs.round) {
       amount.value() == charge.amount.value()
     }
   } by {
@@ -211,47 +163,32 @@ proof fn charge_is_not_refused(
       charge.amount.value(),
       dividend,
       rate.bottom,
-      step.value(),
-      round,
+      inputs.step.value(),
+      inputs.round,
     )
   }
 }
 
-proof fn figures_are_unique(
-  first: [Figure],
-  all: [Figure],
-  checked: CheckedContract,
-  lot: Lot,
-  delivered: Integer,
-  step: Integer,
-) {
+proof fn figures_are_unique(first: [Figure], all: [Figure], inputs: Inputs) {
   require first.size <= all.size
-  require are_figures_for(first, checked, lot, delivered, step)
-  require are_figures_for(all, checked, lot, delivered, step)
+  require are_figures_for(first, inputs)
+  require are_figures_for(all, inputs)
   claim first == all[..first.size]
 
   if first.is_empty() { return }
   at = first.size - 1
-  figures_are_unique(first[..at], all, checked, lot, delivered, step)
-  match (checked.contract.definitions[at].meaning, first[at], all[at]) {
+  figures_are_unique(first[..at], all, inputs)
+  match (inputs.checked.contract.definitions[at].meaning, first[at], all[at]) {
     (:weight(_), :weight(a), :weight(b)) => a.equals_by_value(b)
     (:deduction(deduction), :deduction(a), :deduction(b)) =>
-      charge_is_unique(a, b, deduction, lot, step, checked.contract.rounding.mode.round)
+      charge_is_unique(a, b, deduction, inputs)
     else => {}
   }
 }
 
-proof fn charge_is_unique(
-  a: Charge,
-  b: Charge,
-  deduction: Deduction,
-  lot: Lot,
-  step: Integer,
-  round: Round,
-) {
+proof fn charge_is_unique(a: Charge, b: Charge, deduction: Deduction, inputs: Inputs) {
   require a.basis.value() == b.basis.value()
-  require is_charge_for(a, deduction, lot, step, round),
-    is_charge_for(b, deduction, lot, step, round)
+  require is_charge_for(a, deduction, inputs), is_charge_for(b, deduction, inputs)
   claim a == b
 
   if (a.rate, b.rate) is (some(rate), some(other)) {
@@ -263,8 +200,8 @@ proof fn charge_is_unique(
       b.amount.value(),
       dividend,
       rate.denominator.value(),
-      step.value(),
-      round,
+      inputs.step.value(),
+      inputs.round,
     )
   }
 
@@ -272,25 +209,18 @@ proof fn charge_is_unique(
   a.amount.equals_by_value(b.amount)
 }
 
-proof fn charge_is_due(
-  charge: Charge,
-  deduction: Deduction,
-  lot: Lot,
-  actual: Lot,
-  step: Integer,
-  round: Round,
-) {
-  require is_charge_for(charge, deduction, lot, step, round), could_be(lot.results, actual.results)
-  claim is_due(charge, deduction, actual, step, round)
+proof fn charge_is_due(charge: Charge, deduction: Deduction, inputs: Inputs, actual: Lot) {
+  require is_charge_for(charge, deduction, inputs), could_be(inputs.lot.results, actual.results)
+  claim is_due(charge, deduction, actual, inputs.step, inputs.round)
 
   prove every condition in deduction.conditions {
-    if is_met(condition, lot) is some(answer) { is_met(condition, actual) == answer }
+    if is_met(condition, inputs.lot) is some(answer) { is_met(condition, actual) == answer }
   } by {
-    answer_is_certain(condition, lot, actual)
+    answer_is_certain(condition, inputs.lot, actual)
   }
 
   rate = charge.rate else return
-  formula.fixed_value_is_certain(deduction.rate, lot.results, actual.results)
+  formula.fixed_value_is_certain(deduction.rate, inputs.lot.results, actual.results)
   real = deduction.rate.value(actual.results) else return
   if real != rate.value() {
     equal_rates_round_alike(
@@ -298,8 +228,8 @@ proof fn charge_is_due(
       rate.value(),
       real,
       charge.basis.value(),
-      step.value(),
-      round,
+      inputs.step.value(),
+      inputs.round,
     )
   }
 }

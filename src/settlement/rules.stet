@@ -10,26 +10,24 @@ spec fn figure_named(name: Str, checked: CheckedContract, above: [Figure]) -> Fi
   above.get(try checked.index.get(name))
 }
 
-spec fn weight_of(
-  name: Str,
-  checked: CheckedContract,
-  delivered: Integer,
-  above: [Figure],
-) -> Int? {
-  if name == delivered_name { return delivered.value() }
-  if figure_named(name, checked, above) is some(:weight(weight)) { weight.value() } else { none }
+spec fn weight_of(name: Str, inputs: Inputs, above: [Figure]) -> Int? {
+  if name == delivered_name { return inputs.delivered.value() }
+  if figure_named(name, inputs.checked, above) is some(:weight(weight)) {
+    weight.value()
+  } else {
+    none
+  }
 }
 
 spec fn is_remainder(
   weight: Integer,
   remainder: Remainder,
-  checked: CheckedContract,
-  delivered: Integer,
+  inputs: Inputs,
   above: [Figure],
 ) -> Bool {
-  start = weight_of(remainder.start, checked, delivered, above) else return false
-  are_deductions(remainder.less, checked, above)
-    and weight.value() == start - total_named(remainder.less, checked, above)
+  start = weight_of(remainder.start, inputs, above) else return false
+  are_deductions(remainder.less, inputs.checked, above)
+    and weight.value() == start - total_named(remainder.less, inputs.checked, above)
 }
 
 spec fn are_deductions(names: [Text], checked: CheckedContract, above: [Figure]) -> Bool {
@@ -83,13 +81,8 @@ spec fn is_within_thresholds(lot: Lot, checked: CheckedContract) -> Bool {
   }
 }
 
-spec fn is_charge_for(
-  charge: Charge,
-  deduction: Deduction,
-  lot: Lot,
-  step: Integer,
-  round: Round,
-) -> Bool {
+spec fn is_charge_for(charge: Charge, deduction: Deduction, inputs: Inputs) -> Bool {
+  Inputs { lot, step, round, .. } = inputs
   amount = charge.amount.value()
   basis = charge.basis.value()
   rate = charge.rate else return is_ruled_out(deduction, lot) and amount == 0
@@ -109,15 +102,11 @@ spec fn is_charge_for(
 
 // The clause may apply, but that or its rate is left open by a result that's given with `<`. Or its
 // rate isn't from 0 to 100%, or is rounded to more than its basis.
-spec fn is_refused(
-  deduction: Deduction,
-  basis: Integer,
-  lot: Lot,
-  step: Integer,
-  round: Round,
-) -> Bool {
+spec fn is_refused(deduction: Deduction, basis: Integer, inputs: Inputs) -> Bool {
+  Inputs { lot, step, round, .. } = inputs
   if is_ruled_out(deduction, lot) { return false }
   if not applies(deduction, lot) or not deduction.rate.has_one_value(lot.results) { return true }
+
   rate = deduction.rate.value(lot.results) else return true
   not 0 <= rate.top <= rate.bottom or any amount: Integer {
     amount.value() > basis.value()
@@ -126,37 +115,28 @@ spec fn is_refused(
 }
 
 // Whether `figure` is right for `meaning`, given the figures above it.
-spec fn is_figure_for(
-  figure: Figure,
-  meaning: Meaning,
-  checked: CheckedContract,
-  lot: Lot,
-  delivered: Integer,
-  step: Integer,
-  above: [Figure],
-) -> Bool {
+spec fn is_figure_for(figure: Figure, meaning: Meaning, inputs: Inputs, above: [Figure]) -> Bool {
   match meaning {
     :lab_result(_) => figure is :lab_result
     :weight(remainder) =>
-      figure is :weight(weight) and is_remainder(weight, remainder, checked, delivered, above)
+      figure is :weight(weight) and is_remainder(weight, remainder, inputs, above)
     :deduction(deduction) => figure is :deduction(charge)
-      and weight_of(deduction.basis, checked, delivered, above) == charge.basis.value()
-      and is_charge_for(charge, deduction, lot, step, checked.contract.rounding.mode.round)
+      and weight_of(deduction.basis, inputs, above) == charge.basis.value()
+      and is_charge_for(charge, deduction, inputs)
   }
 }
 
 // Whether these are the right figures for the contract's first definitions.
-spec fn are_figures_for(
-  figures: [Figure],
-  checked: CheckedContract,
-  lot: Lot,
-  delivered: Integer,
-  step: Integer,
-) -> Bool {
-  definitions = checked.contract.definitions
+spec fn are_figures_for(figures: [Figure], inputs: Inputs) -> Bool {
+  definitions = inputs.checked.contract.definitions
   figures.size <= definitions.size and every at, figure in figures {
-    is_figure_for(figure, definitions[at].meaning, checked, lot, delivered, step, figures[..at])
+    is_figure_for(figure, definitions[at].meaning, inputs, figures[..at])
   }
+}
+
+spec fn Settlement.inputs(self, checked: CheckedContract, lot: Lot) -> Inputs {
+  round = checked.contract.rounding.mode.round
+  Inputs { checked, lot, delivered: @delivered, step: @step, round }
 }
 
 // All the rules for settling a lot.
@@ -173,7 +153,7 @@ pub spec fn is_settlement_of(settled: Settlement, checked: CheckedContract, lot:
     and step.value() == stated_step.scaled_to(places)
     // Every deduction and weight is worked out from just the figures that it names.
     and figures.size == checked.contract.definitions.size
-    and are_figures_for(figures, checked, lot, delivered, step)
+    and are_figures_for(figures, settled.inputs(checked, lot))
     // The deductions account for all of the difference, and never leave less than nothing.
     and figures.sum(deducted) == delivered.value() - payable.value()
     and 0 <= payable.value() <= delivered.value()

@@ -13,7 +13,7 @@ pub proof fn figures_are_in_range(settled: Settlement, checked: CheckedContract,
     }
   } by {
     name = checked.contract.definitions[at].name
-    weight_is_in_range(name, settled.figures, checked, lot, settled.delivered, settled.step)
+    weight_is_in_range(name, settled.figures, settled.inputs(checked, lot))
   }
 }
 
@@ -59,7 +59,7 @@ pub proof fn limits_change_no_deduction(
     }
   } by {
     if definition.meaning is :deduction(deduction) and settled.figures[at] is :deduction(charge) {
-      charge_is_due(charge, deduction, lot, actual, settled.step, round)
+      charge_is_due(charge, deduction, settled.inputs(checked, lot), actual)
     }
   }
 }
@@ -89,6 +89,6 @@ pub proof fn settlement_is_unique(
   require is_settlement_of(a, checked, lot), is_settlement_of(b, checked, lot)
   claim a == b
 
-  settlement_starts_with(a, b.figures, checked, lot, b.delivered, b.step)
+  settlement_starts_with(a, b.figures, b.inputs(checked, lot))
   a.payable.equals_by_value(b.payable)
 }
