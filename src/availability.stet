@@ -1,8 +1,8 @@
 // Whether a lot gives all that a contract needs, in the units that the contract expects, with no
 // declared result above 100% and none of the figures that the contract works out.
-import ./checks { payable_name }
 import ./contract { Contract, Deduction, Definition, Remainder }
 import ./lot { Lot }
+import ./names { payable_name }
 import ./problem { Problem }
 import ./quantity { percent }
 

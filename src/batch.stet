@@ -1,12 +1,10 @@
 // Settles the lots of a sheet. Each stands alone, except that no name is paid twice.
 import ./checks { CheckedContract }
 import ./lot { Lot }
+import ./names { sum_row_name }
 import ./problem { Problem, Rejected }
 import ./settlement { Settlement, can_be_settled, is_settlement_of }
 import ./sheet { Entry }
-
-// What the sum of the lots is called, in the output and often in the sheet too.
-pub const total_name = "total"
 
 // What became of one lot. Its problems point to its row of the sheet.
 pub data Listing { name: Text, outcome: Outcome }
@@ -152,7 +150,7 @@ fn outcome_of(checked: CheckedContract, entry: Entry, row_count: Int) -> Outcome
 
 fn name_fault(name: Str, row_count: Int) -> Text? {
   if name.is_empty() { return "it has no name" }
-  if name.lower_ascii().contains(total_name) {
+  if name.lower_ascii().contains(sum_row_name) {
     return "a row with this name is taken for a sum row"
   }
 

@@ -2,15 +2,13 @@
 import ./band
 import ./contract { Contract, Deduction, Definition, Meaning, Remainder }
 import ./formula
-import ./lot { delivered_name }
+import ./names { delivered_name, payable_name }
 import ./problem { Mistake, Problem, Rejected }
 import ./quantity { percent }
 import ./soundness {
   is_sound, is_sound_at, is_sound_deduction, is_sound_remainder, meaning_above, position_of,
   subtracted_to_make, unit_above,
 }
-
-pub const payable_name = "payable"
 
 // Only `check` makes one of these, so a contract can't be settled unchecked.
 // `index` gives the position of each name's definition.

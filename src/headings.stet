@@ -1,11 +1,9 @@
 // Which columns of a sheet hold the lots' names, their weights and the contract's lab results.
 import unicode
-import ./checks { CheckedContract, payable_name }
-import ./lot { delivered_name }
+import ./checks { CheckedContract }
+import ./names { delivered_name, lot_heading, payable_name }
 import ./problem { Mistake, Problem, Rejected }
 import ./rows { Row }
-
-pub const lot_heading = "lot"
 
 // `results` has the declared results' columns, by name. Any other column is ignored.
 pub data Layout { names_at: Int, delivered: Column, results: Map<Text, Column> }

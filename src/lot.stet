@@ -1,11 +1,9 @@
 // A delivered lot: its weight and its lab results, written as lines such as `moisture = 13.5%`.
 import ./measurement { Measurement }
+import ./names { delivered_name }
 import ./problem { Mistake, Problem, Rejected }
 import ./quantity { Quantity }
 import ./syntax
-
-// The name of the delivered weight, in both lots and contracts.
-pub const delivered_name = "delivered"
 
 pub data Lot { delivered: Quantity, results: Map<Text, Measurement> }
 

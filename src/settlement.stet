@@ -11,8 +11,9 @@ import ./checks { CheckedContract }
 import ./contract { Comparison, Condition, Deduction, Definition, Meaning, Remainder }
 import ./formula
 import ./fraction { Fraction, Rational, is_rounded }
-import ./lot { Lot, delivered_name }
+import ./lot { Lot }
 import ./measurement { Measurement, could_be }
+import ./names { delivered_name }
 import ./numeral { Numeral }
 import ./problem { Problem, Rejected }
 import ./soundness { subtracted_to_make }

@@ -1,8 +1,9 @@
 // A sheet of lots: a row of headings, and then a row for each lot.
 import ./checks { CheckedContract }
 import ./headings { Column, Layout }
-import ./lot { Lot, delivered_name }
+import ./lot { Lot }
 import ./measurement { Level, Measurement }
+import ./names { delivered_name }
 import ./numeral { Numeral, units_in }
 import ./problem { Problem, Rejected }
 import ./quantity { Quantity }

@@ -1,9 +1,8 @@
 // What it means for a contract to be sound. This is only for claims: checks.stet does the checking.
-import ./checks { payable_name }
 import ./contract { Condition, Deduction, Definition, Meaning, Remainder }
 import ./formula { scales_after }
 import ./fraction { Rational }
-import ./lot { delivered_name }
+import ./names { delivered_name, payable_name }
 import ./quantity { percent, value_of }
 
 pub spec fn is_sound(definitions: [Definition]) -> Bool {

@@ -1,10 +1,11 @@
 // The printed statement: each deduction and weight, and how it came about.
 import big { Integer }
 import unicode
-import ./checks { CheckedContract, payable_name }
+import ./checks { CheckedContract }
 import ./contract { Deduction, Definition }
 import ./fraction { Fraction }
-import ./lot { Lot, delivered_name }
+import ./lot { Lot }
+import ./names { delivered_name, payable_name, total_deducted_name }
 import ./numeral { format_units, power_of_ten, units_in }
 import ./settlement { Charge, Figure, Settlement, describe, is_settlement_of }
 
@@ -12,8 +13,6 @@ import ./settlement { Charge, Figure, Settlement, describe, is_settlement_of }
 const rate_places = 4
 
 const alignments: List<unicode.Align> = [:left, :right, :right]
-
-pub const total_name = "total deducted"
 
 // The columns that hold figures.
 const deducted_column = 1
@@ -60,7 +59,7 @@ spec fn total_shown(rows: [List<Text>], places: Int) -> Int {
 
 // The total's name has a space in it, so a lot's file can't give it.
 spec fn is_not_given(row: [Text], lot: Lot) -> Bool {
-  row.get(0) is some(name) and (name == total_name or not lot.results.has(name))
+  row.get(0) is some(name) and (name == total_deducted_name or not lot.results.has(name))
 }
 
 pub fn format(checked: CheckedContract, lot: Lot, settled: Settlement) -> Text {
@@ -103,7 +102,7 @@ fn table_rows(checked: CheckedContract, lot: Lot, settled: Settlement) -> List<L
     and total_shown(result[2..result.size - 2], settled.places) == delivered - payable
     and shows(
       result[result.size - 2],
-      total_name,
+      total_deducted_name,
       deducted_column,
       delivered - payable,
       settled.places,
@@ -140,7 +139,7 @@ fn table_rows(checked: CheckedContract, lot: Lot, settled: Settlement) -> List<L
     }
   }
 
-  rows.push([total_name, format_units(total, places)])
+  rows.push([total_deducted_name, format_units(total, places)])
   rows.push([payable_name, "", format_units(settled.payable, places)])
   rows
 }

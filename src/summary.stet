@@ -3,14 +3,14 @@ part proofs/summary
 
 import big { Integer }
 import csv
-import ./batch { Listing, Outcome, total_name }
-import ./checks { CheckedContract, payable_name }
+import ./batch { Listing, Outcome }
+import ./checks { CheckedContract }
 import ./contract { Definition }
-import ./headings { lot_heading }
-import ./lot { Lot, delivered_name }
+import ./headings
+import ./lot { Lot }
+import ./names { delivered_name, lot_heading, payable_name, sum_row_name, total_deducted_name }
 import ./numeral { format_units, power_of_ten, units_in }
 import ./settlement { Settlement, deducted, is_settlement_of }
-import ./statement
 
 // A column of figures. `defined` has the position of a deduction or a weight in the contract.
 type Column = delivered | defined(Int) | deducted | payable
@@ -177,7 +177,7 @@ fn Column.title(self, definitions: [Definition]) -> Text {
   match self {
     :delivered => delivered_name
     :defined(at) => definitions[at].name
-    :deducted => statement.total_name
+    :deducted => total_deducted_name
     :payable => payable_name
   }
 }
@@ -231,7 +231,7 @@ fn total_row(checked: CheckedContract, listings: [Listing], columns: [Column]) -
   }
 
   settled_count = listings.count(listing => listing.outcome is :settled(_))
-  var row: List<Text> = [total_name, "{settled_count} of {listings.size} settled"]
+  var row: List<Text> = [sum_row_name, "{settled_count} of {listings.size} settled"]
   for column in columns {
     row.push(format_units(column.total(listings, places), places))
   }
