@@ -1,15 +1,20 @@
 // Whether a lot gives all that a contract needs, in the units that the contract expects, with no
 // declared result above 100% and none of the figures that the contract works out.
+import ./checks { CheckedContract }
 import ./contract { Contract, Deduction, Definition, Remainder }
 import ./lot { Lot }
-import ./names { payable_name }
+import ./names
 import ./problem { Problem }
 import ./quantity { percent }
 
 pub spec fn is_available(lot: Lot, contract: Contract) -> Bool {
   lot.delivered.unit == contract.rounding.unit
-    and not lot.results.has(payable_name)
+    and gives_no_figure(lot, contract)
     and every definition in contract.definitions { provides_for(lot, definition) }
+}
+
+spec fn gives_no_figure(lot: Lot, contract: Contract) -> Bool {
+  every name, _ in lot.results { not names.is_worked_out(name, contract) }
 }
 
 spec fn provides_for(lot: Lot, definition: Definition) -> Bool {
@@ -20,9 +25,8 @@ spec fn provides_for(lot: Lot, definition: Definition) -> Bool {
     } else {
       true
     }
-    :deduction(deduction) =>
-      not lot.results.has(definition.name) and has_results_for(lot, deduction)
-    :weight(_) => not lot.results.has(definition.name)
+    :deduction(deduction) => has_results_for(lot, deduction)
+    :weight(_) => true
   }
 }
 
@@ -33,37 +37,56 @@ pub spec fn has_results_for(lot: Lot, deduction: Deduction) -> Bool {
     }
 }
 
-// Each problem points to a line of the contract. A missing result is reported at each deduction
-// that names it, and at each one whose basis it leaves unknown.
-pub fn problems(contract: Contract, lot: Lot) -> List<Problem> {
-  claim result.is_empty() == is_available(lot, contract)
+// Each problem points to a line of the contract, and they come in the order of those lines.
+pub fn problems(checked: CheckedContract, lot: Lot) -> List<Problem> {
+  claim result.is_empty() == is_available(lot, checked.contract)
 
   var found = List<Problem>()
-  unit = contract.rounding.unit
+  unit = checked.contract.rounding.unit
   if lot.delivered.unit != unit {
     message = "weights are in {unit}, but the lot's delivered weight is {lot.delivered.text()}"
     found.push(Problem { line: none, message })
   }
 
-  if lot.results.has(payable_name) {
-    found.push(Problem { line: none, message: given_by_lot(payable_name) })
+  found.append(problems_with_figures(checked, lot))
+  found.append(problems_with_results(checked.contract, lot))
+  found.sort_by(problem => problem.line else 0)
+  found
+}
+
+// Reports each figure that the lot gives, though the contract works it out.
+fn problems_with_figures(checked: CheckedContract, lot: Lot) -> List<Problem> {
+  claim result.is_empty() == gives_no_figure(lot, checked.contract)
+
+  var found = List<Problem>()
+  for name, _ in lot.results {
+    invariant found.is_empty() == every other, _ in lot.results {
+      _rest.has(other) or not names.is_worked_out(other, checked.contract)
+    }
+
+    if names.problem_with_giving(name, checked, "the lot") is some(problem) { found.push(problem) }
   }
+
+  found
+}
+
+// A missing result is reported at each deduction that names it, and at each one whose basis it
+// leaves unknown.
+fn problems_with_results(contract: Contract, lot: Lot) -> List<Problem> {
+  claim result.is_empty()
+    == every definition in contract.definitions { provides_for(lot, definition) }
+
+  var found = List<Problem>()
 
   // For each deduction or weight that can't be worked out, a missing result that it depends on.
   var blockers = Map<Text, Text>()
   for done, definition in contract.definitions {
     // Nothing has been found if, and only if, the lot has all that's been needed so far.
     invariant found.is_empty()
-      == (lot.delivered.unit == unit
-        and not lot.results.has(payable_name)
-        and every earlier in contract.definitions[..done] { provides_for(lot, earlier) })
+      == every earlier in contract.definitions[..done] { provides_for(lot, earlier) }
     invariant blockers.is_empty() or not found.is_empty()
 
     name = definition.name
-    if definition.meaning is not :lab_result(_) and lot.results.has(name) {
-      found.push(Problem { line: definition.line, message: given_by_lot(name) })
-    }
-
     messages = match definition.meaning {
       :lab_result(expected_unit) => check_result(name, expected_unit, lot)
       :deduction(deduction) => check_deduction(name, deduction, lot, edit blockers)
@@ -77,10 +100,6 @@ pub fn problems(contract: Contract, lot: Lot) -> List<Problem> {
   }
 
   found
-}
-
-fn given_by_lot(name: Str) -> Text {
-  "'{name}' is worked out by the contract, so the lot can't give it"
 }
 
 fn check_result(name: Str, unit: Str, lot: Lot) -> List<Text> {

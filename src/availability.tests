@@ -13,7 +13,8 @@ const terms = """
   """
 
 fn problems_with(lot_lines: [Str]) -> List<Text> {
-  problems(contract.parse(terms), lot.parse(lot_lines.join("\n"))).map(found => found.describe("c"))
+  checked = checks.check(contract.parse(terms))
+  problems(checked, lot.parse(lot_lines.join("\n"))).map(found => found.describe("c"))
 }
 
 test "results that no clause names may be missing or extra" {
@@ -44,7 +45,8 @@ test "a missing result is traced through every kind of step, and no further" {
     weight apart = delivered - known
     deduct c = 1% of apart when wet > 1%
     """)
-  expect problems(chain, lot.parse("delivered = 9 kg\nwet = 2%")).map(found => found.describe("c"))
+  expect problems(checks.check(chain), lot.parse("delivered = 9 kg\nwet = 2%"))
+      .map(found => found.describe("c"))
     == [
       "c:5: deduction 'unknown' needs the lab result 'stones', which the lot doesn't give",
       "c:8: the basis 'renamed' depends on the missing lab result 'stones'",
@@ -99,7 +101,7 @@ test "exactly 100% passes, and other units and undeclared results have no limit"
 
 test "a declared result has the limit even if no clause names it" {
   unnamed = contract.parse("round to 1 kg up\nresult ash in %")
-  found = problems(unnamed, lot.parse("delivered = 9 kg\nash = 135%"))
+  found = problems(checks.check(unnamed), lot.parse("delivered = 9 kg\nash = 135%"))
   expect found.map(it => it.describe("c"))
     == ["c:2: 'ash' can't be above 100%, but the lot gives 135%"]
 }

@@ -73,8 +73,8 @@ fn name_and_unit(heading: Str) -> (Str, Str?) {
 
 fn add_column(edit columns: Map<Text, Column>, at: Int, heading: Str, checked: CheckedContract) {
   (name, given_unit) = name_and_unit(heading)
-  if is_worked_out(name, checked) {
-    fail Mistake { message: "'{name}' is worked out by the contract, so the sheet can't give it" }
+  if names.problem_with_giving(name, checked, "the sheet") is some(problem) {
+    fail Mistake { message: problem.message }
   }
 
   if heading == lot_heading { return }
@@ -90,11 +90,6 @@ fn add_column(edit columns: Map<Text, Column>, at: Int, heading: Str, checked: C
 
 fn repeated(name: Str) -> Text { "'{name}' has more than one column" }
 
-fn is_worked_out(name: Str, checked: CheckedContract) -> Bool {
-  at = checked.index.get(name) else return name == payable_name
-  checked.contract.definitions[at].meaning is not :lab_result(_)
-}
-
 // Returns none unless this is the delivered weight or a declared result.
 fn unit_of(name: Str, checked: CheckedContract) -> Text? {
   if name == delivered_name { return checked.contract.rounding.unit }
@@ -105,13 +100,13 @@ fn unit_of(name: Str, checked: CheckedContract) -> Text? {
 
 // The delivered weight, and each result that a clause names.
 fn needed_names(checked: CheckedContract) -> Set<Text> {
-  var names = Set<Text>()
-  names.add(delivered_name)
+  var needed = Set<Text>()
+  needed.add(delivered_name)
   for definition in checked.contract.definitions {
     :deduction(deduction) = definition.meaning else continue
-    names.extend(deduction.rate.result_names())
-    for condition in deduction.conditions { names.add(condition.result_name) }
+    needed.extend(deduction.rate.result_names())
+    for condition in deduction.conditions { needed.add(condition.result_name) }
   }
 
-  names
+  needed
 }

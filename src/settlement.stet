@@ -56,7 +56,7 @@ pub fn settle(checked: CheckedContract, lot: Lot) -> Settlement {
   claim terminates
   claim never panics except ["deep recursion", Numeral.hundredths]
 
-  problems = availability.problems(checked.contract, lot)
+  problems = availability.problems(checked, lot)
   if not problems.is_empty() { fail Rejected { problems } }
 
   rounding = checked.contract.rounding
