@@ -79,7 +79,7 @@ pub fn parse(text: Str, checked: CheckedContract) -> List<Entry> {
   layout = headings.read(all_rows[0], checked)
   if all_rows.size == 1 { fail Rejected { problems: [no_lots] } }
 
-  headings.check_not_repeated(all_rows[1..])
+  headings.check_none_among(all_rows[1..])
   all_rows[1..].map(row => Entry {
     line: row.line,
     name: row.cells[layout.names_at],
