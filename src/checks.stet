@@ -21,42 +21,8 @@ pub type CheckedContract { pub readonly contract: Contract, pub readonly index: 
     definition.name != delivered_name and @index.get(definition.name) == at
   }
 
-  // Every basis is the delivered weight, or a weight that's defined above its deduction.
-  claim every at, definition in @contract.definitions {
-    if definition.meaning is :deduction(deduction) {
-      is_weight_above(deduction.basis, @contract.definitions, at)
-    }
-  }
-
 spec fn is_index_of(index: Map<Text, Int>, definitions: [Definition]) -> Bool {
   every name, at in index { 0 <= at < definitions.size and definitions[at].name == name }
-}
-
-spec fn is_weight_above(name: Str, definitions: [Definition], at: Int) -> Bool {
-  name == delivered_name or any above, definition in definitions {
-    above < at and definition.name == name and definition.meaning is :weight(_)
-  }
-}
-
-// However the parts of a rate are sorted, one that passes has something in %, or a division.
-pub proof fn no_rate_is_all_plain(checked: CheckedContract) {
-  spec definitions = checked.contract.definitions
-
-  claim every at, definition in definitions {
-    if definition.meaning is :deduction(deduction) {
-      not formula.has_only_plain_parts(
-        deduction.rate.terms,
-        name => unit_above(name, definitions, at) == percent,
-      )
-    }
-  } by {
-    if definition.meaning is :deduction(deduction) {
-      formula.plain_parts_stay_plain(
-        deduction.rate.terms,
-        name => unit_above(name, definitions, at) == percent,
-      )
-    }
-  }
 }
 
 table Kind   | noun: Str {

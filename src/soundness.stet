@@ -1,4 +1,6 @@
-// What it means for a contract to be sound. This is only for claims: checks.stet does the checking.
+// What it means for a contract to be sound, and two theorems that follow from it. This is only
+// for claims: checks.stet does the checking.
+import ./checks { CheckedContract }
 import ./contract { Condition, Deduction, Definition, Meaning, Remainder }
 import ./formula { scales_after }
 import ./fraction { Rational }
@@ -98,4 +100,39 @@ pub spec fn meaning_above(name: Str, definitions: [Definition], at: Int) -> Mean
 
 pub spec fn position_of(name: Str, definitions: [Definition]) -> Int? {
   definitions.find_where(definition => definition.name == name)
+}
+
+// Every basis is the delivered weight, or a weight that's defined above its deduction. This is the
+// main rule of SPEC.md, so it's stated again without the helpers above, in case one is too lax.
+pub proof fn every_basis_is_defined_above(checked: CheckedContract) {
+  spec definitions = checked.contract.definitions
+
+  claim every at, definition in definitions {
+    if definition.meaning is :deduction(deduction) {
+      deduction.basis == delivered_name or any above, other in definitions {
+        above < at and other.name == deduction.basis and other.meaning is :weight(_)
+      }
+    }
+  }
+}
+
+// However the parts of a rate are sorted, one that passes has something in %, or a division.
+pub proof fn no_rate_is_all_plain(checked: CheckedContract) {
+  spec definitions = checked.contract.definitions
+
+  claim every at, definition in definitions {
+    if definition.meaning is :deduction(deduction) {
+      not formula.has_only_plain_parts(
+        deduction.rate.terms,
+        name => unit_above(name, definitions, at) == percent,
+      )
+    }
+  } by {
+    if definition.meaning is :deduction(deduction) {
+      formula.plain_parts_stay_plain(
+        deduction.rate.terms,
+        name => unit_above(name, definitions, at) == percent,
+      )
+    }
+  }
 }
