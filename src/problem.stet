@@ -1,4 +1,4 @@
-// What's wrong with a contract or a lot, in words for the person who wrote it.
+// What's wrong with a contract, a lot or a sheet, in words for the person who wrote it.
 
 // `line` counts from 1, and is none if the problem is with the file as a whole.
 pub data Problem { line: Int?, message: Text }

@@ -1,4 +1,5 @@
-// The parts that contracts and lots are both made of: lines, names, numbers and units.
+// The parts that contracts and lots are both made of: lines, names, numbers and units. A sheet's
+// cells share the rule for no-break spaces, and the words for a bad number.
 import scan { Scanner }
 import unicode
 import ./measurement { Level, Measurement, limit_sign }
