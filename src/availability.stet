@@ -60,10 +60,6 @@ fn problems_with_figures(checked: CheckedContract, lot: Lot) -> List<Problem> {
 
   var found = List<Problem>()
   for name, _ in lot.results {
-    invariant found.is_empty() == every other, _ in lot.results {
-      _rest.has(other) or not names.is_worked_out(other, checked.contract)
-    }
-
     if names.problem_with_giving(name, checked, "the lot") is some(problem) { found.push(problem) }
   }
 

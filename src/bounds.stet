@@ -78,6 +78,8 @@ pub proof fn bounds_hold(operator: Operator, a: Bounds, b: Bounds, x: Rational, 
     :add => {
       // Each end of the bounds is dealt with in turn, here and below.
       sum_keeps_order(a.low, x, b.low, y)
+
+      // The high end.
       sum_keeps_order(x, a.high, y, b.high)
     }
     :subtract => {
@@ -92,6 +94,8 @@ pub proof fn bounds_hold(operator: Operator, a: Bounds, b: Bounds, x: Rational, 
     :least | :greatest => {
       // The lesser and the greater of two numbers both grow with them.
       choice_keeps_order(a.low, x, b.low, y)
+
+      // The high end.
       choice_keeps_order(x, a.high, y, b.high)
     }
   }
