@@ -208,7 +208,7 @@ of Stet's own libraries.
 - **Nothing is assumed.** A settled lot gives every result that a clause names, in the contract's
   units. It has no declared result above 100%, and no figure that the contract works out. If a result
   has a `<`, any true value below that limit would give the same deductions.
-- **A good lot is always settled.** A lot is rejected only if no figures meet the rules in
+- **A good lot is always settled.** `settle` rejects a lot only if no figures meet the rules in
   src/settlement/rules.stet. Those refuse a few results with `<` whose figures are in fact certain, as
   NOTES.md says. Working out the figures can't crash, short of running out of memory or stack, or
   meeting a percentage with about 2^56 decimal places.
