@@ -10,12 +10,12 @@ pub data Lot { delivered: Quantity, results: Map<Text, Measurement> }
 pub fn parse(text: Str) -> Lot {
   var weight: Quantity? = none, results = Map<Text, Measurement>()
   syntax.read_lines(text, (edit input, _line) => {
-    if syntax.eat_keyword(edit input, delivered_name) {
+    name = syntax.read_name(edit input, "'{delivered_name}' or the name of a lab result")
+    if name == delivered_name {
       if weight is not none { fail given_twice(delivered_name) }
       syntax.read_symbol(edit input, "=")
       weight = syntax.read_quantity(edit input)
     } else {
-      name = syntax.read_name(edit input, "'{delivered_name}' or the name of a lab result")
       if results.has(name) { fail given_twice(name) }
       syntax.read_symbol(edit input, "=")
       results[name] = syntax.read_measurement(edit input)

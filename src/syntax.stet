@@ -93,21 +93,17 @@ pub fn read_name(edit input: Scanner, wanted: Str) -> Text {
   name
 }
 
-pub fn read_number(edit input: Scanner) -> Numeral { read_number_by(edit input, Numeral.parse) }
-
-// `parse` gets the number along with any `<` before it, so a bad one is never shown without that.
-fn read_number_by<T>(edit input: Scanner, parse: fn(Str) -> T?) -> T {
-  _ = input.skip_to_token()
+pub fn read_number(edit input: Scanner) -> Numeral {
   var ahead = input
-  _ = ahead.eat(limit_sign)
-  _ = ahead.eat_word(number_bytes)
-
-  // "12,500" and "1,5" are refused as a whole, and never read as two numbers.
-  if ahead.rest.bytes is [',', next, ..] and next.is_digit() { fail expected(a_number, edit input) }
-
-  number = parse(ahead.text_since(input.offset())) else fail expected(a_number, edit input)
+  number = Numeral.parse(ahead.eat_word(number_bytes)) else fail expected(a_number, edit input)
+  if is_at_comma_in_number(ahead) { fail expected(a_number, edit input) }
   input = ahead
   number
+}
+
+// "12,500" and "1,5" are refused as a whole, and never read as two numbers.
+fn is_at_comma_in_number(input: Scanner) -> Bool {
+  input.rest.bytes is [',', next, ..] and next.is_digit()
 }
 
 // A unit is %, or a word such as kg or ml/100g.
@@ -127,7 +123,14 @@ pub fn read_quantity(edit input: Scanner) -> Quantity {
   Quantity { number, unit: read_unit(edit input) }
 }
 
+// A bad number is reported from its `<`, so that it's never shown without it.
 pub fn read_measurement(edit input: Scanner) -> Measurement {
-  level = read_number_by(edit input, Level.parse)
+  _ = input.skip_to_token()
+  var ahead = input
+  _ = ahead.eat(limit_sign)
+  _ = ahead.eat_word(number_bytes)
+  level = Level.parse(ahead.text_since(input.offset())) else fail expected(a_number, edit input)
+  if is_at_comma_in_number(ahead) { fail expected(a_number, edit input) }
+  input = ahead
   level.in_unit(read_unit(edit input))
 }
