@@ -58,7 +58,8 @@ payable                       12151.78
 Each deduction is rounded to a multiple of 0.01 kg, to the nearest, with halves going up.
 ```
 
-If you take `moisture` out of the lot, it prints no figures, and gives its reasons on standard error:
+If you take `moisture` out of the lot, it prints no figures, and gives its reasons on standard
+error:
 
 ```
 examples/pepper.contract:11: deduction 'drying' needs the lab result 'moisture', which the lot doesn't give
@@ -86,25 +87,27 @@ A contract has four kinds of line, and a name has to be defined above the lines 
   parentheses, `min(a, b)` and `max(a, b)`. `12%` is 0.12, whether in a formula or in a lab result.
   Any other number counts as it's written.
 - A **forgotten `%`** is caught if the rate is a plain number, as `0.5` is, or mixes one with a
-  percentage, as `moisture - 12` does. For a result in g/100g, write `stones * 1%` or `stones / 100`.
-  Don't copy those for a result in `%`, where they pass and deduct a hundredth of what was meant.
-  Nothing in a contract shows that `(moisture - 12%) / 88` is a slip for `/ 88%`, so it passes, and
-  deducts a hundredth of what was meant. The `3` in `min(oil / 2, 3) * 50%` isn't questioned either.
+  percentage, as `moisture - 12` does. For a result in g/100g, write `stones * 1%` or
+  `stones / 100`. Don't copy those for a result in `%`, where they pass and deduct a hundredth of
+  what was meant. Nothing in a contract shows that `(moisture - 12%) / 88` is a slip for `/ 88%`, so
+  it passes, and deducts a hundredth of what was meant. The `3` in `min(oil / 2, 3) * 50%` isn't
+  questioned either.
 - A **condition** compares a result with a threshold, by `>`, `>=`, `<` or `<=`. Join several with
-  `and` to make a band, as in `moisture > 12% and moisture <= 14%`. Clauses that overlap both deduct.
-- A **clause that can never apply** rejects the contract. A result can be any number from zero up, or
-  from 0 to 100% if it's declared in `%`. So `< 0%`, `> 100%` and `> 12% and <= 12%` are rejected,
-  while `<= 0%`, `>= 100%`, `<= 120%` and `>= 12% and <= 12%` pass.
+  `and` to make a band, as in `moisture > 12% and moisture <= 14%`. Clauses that overlap both
+  deduct.
+- A **clause that can never apply** rejects the contract. A result can be any number from zero up,
+  or from 0 to 100% if it's declared in `%`. So `< 0%`, `> 100%` and `> 12% and <= 12%` are
+  rejected, while `<= 0%`, `>= 100%`, `<= 120%` and `>= 12% and <= 12%` pass.
 - **Arithmetic** is exact, with any number of digits. Only a finished deduction is rounded, and
   later weights use that rounded figure. The payable weight is the delivered weight less every
   deduction.
 
 ## Writing a lot
 Give the delivered weight and each lab result on a line of its own, with its unit. Leave out a
-result that you don't have. A result that the contract doesn't declare is ignored, but it still needs
-a number and a unit, so `ph = 5.5` rejects the lot. A lot is also rejected if it gives a figure that
-the contract works out, such as `cleaned` or `payable`, or if a result that the contract declares in
-`%` is above 100%.
+result that you don't have. A result that the contract doesn't declare is ignored, but it still
+needs a number and a unit, so `ph = 5.5` rejects the lot. A lot is also rejected if it gives a
+figure that the contract works out, such as `cleaned` or `payable`, or if a result that the contract
+declares in `%` is above 100%.
 
 In a contract or a lot, `#` begins a comment. A no-break space (U+00A0 or U+202F) counts as an
 ordinary one there, and in a sheet's weights and results. No kind of space may come inside a number,
@@ -115,8 +118,8 @@ Write it as the certificate does, as in `foreign_matter = <0.1%` or `aflatoxin =
 statement keeps the `<`. The number can't be zero, and the delivered weight can't have a `<`.
 
 Such a result may be anything from zero up to its limit, and no one value stands in for it. So the
-lot is rejected if that leaves it open whether a clause applies, or at what rate. The pepper contract
-gives these outcomes:
+lot is rejected if that leaves it open whether a clause applies, or at what rate. The pepper
+contract gives these outcomes:
 
 | Result | Outcome |
 |-|-|
@@ -150,8 +153,8 @@ The last row sums the settled lots, without rounding. Names are printed as given
 spreadsheet would run as a formula. Standard error gives each rejected lot's line, name and reasons.
 
 `statement CONTRACT SHEET NAME` prints the line `Lot NAME`, an empty line, and then what `settle`
-would print for that lot. It gives no figures if `batch` would reject that lot or the whole sheet. Put
-`--` before a name that's `-h` or `--help`.
+would print for that lot. It gives no figures if `batch` would reject that lot or the whole sheet.
+Put `--` before a name that's `-h` or `--help`.
 
 ### Headings and cells
 The headings may be in any order. `lot` holds the names, `delivered` and the declared results each
@@ -165,9 +168,9 @@ Any words in parentheses at a heading's end count as its unit. So an extra colum
 ### What's rejected
 - **A lot is rejected** if `settle` would reject it, if its weight or a declared result is
   unreadable, or if its name is empty or is another row's too.
-- **A sum row is rejected** if its name has `total` anywhere in it, in any letter case, as `Subtotal`
-  and `Hill Estate Total` do. So is a real lot with such a name. A sum row under another name, such as
-  `Sum`, is taken for a lot, and is paid.
+- **A sum row is rejected** if its name has `total` anywhere in it, in any letter case, as
+  `Subtotal` and `Hill Estate Total` do. So is a real lot with such a name. A sum row under another
+  name, such as `Sum`, is taken for a lot, and is paid.
 - **The whole sheet is rejected,** with no figures, if:
   - the contract is rejected;
   - it has no lots, its quoting is broken, or a row has more or fewer cells than the headings;
@@ -177,12 +180,12 @@ Any words in parentheses at a heading's end count as its unit. So an extra colum
   - `lot`, `delivered` or a declared result has two columns;
   - the heading of `delivered` or a declared result lacks the contract's unit;
   - a heading names `payable`, or one of the contract's weights or deductions.
-- **Ditto marks are broken quoting.** A lone `"` on two rows would make one cell of all between them.
-  So the sheet is rejected if a quoted cell holds both a line break and a comma, and each of its two
-  quotes stands alone: it has a comma, or a line's start or end, on each side, ignoring spaces and
-  tabs. That rejects a real cell too, if it has both and begins and ends with either. Every other
-  quoted cell is read as one, such as an address on two lines. So marks with other text beside them,
-  as in `" same`, can still hide a lot.
+- **Ditto marks are broken quoting.** A lone `"` on two rows would make one cell of all between
+  them. So the sheet is rejected if a quoted cell holds both a line break and a comma, and each of
+  its two quotes stands alone: it has a comma, or a line's start or end, on each side, ignoring
+  spaces and tabs. That rejects a real cell too, if it has both and begins and ends with either.
+  Every other quoted cell is read as one, such as an address on two lines. So marks with other text
+  beside them, as in `" same`, can still hide a lot.
 
 ## Exit codes
 | Code | Meaning |
@@ -198,23 +201,24 @@ Any words in parentheses at a heading's end count as its unit. So an extra colum
 These rules are proved for every contract and lot, as they were read. The proofs rely on the claims
 of Stet's own libraries.
 
-- **A contract passes if, and only if, it's sound.** Each name has one meaning, and each basis is the
-  delivered weight or a weight defined above it. Each threshold is in its result's unit, each clause
-  can apply, and no deduction comes off a weight twice. No rate is a plain number, or mixes one with a
-  percentage. src/soundness.stet has the full rules.
+- **A contract passes if, and only if, it's sound.** Each name has one meaning, and each basis is
+  the delivered weight or a weight defined above it. Each threshold is in its result's unit, each
+  clause can apply, and no deduction comes off a weight twice. No rate is a plain number, or mixes
+  one with a percentage. src/soundness.stet has the full rules.
 - **The figures are right.** A clause that applies deducts its exact rate times its basis, rounded
-  once as the contract says, and any other deducts nothing. No deduction is negative or more than its
-  basis. The deductions add up to the delivered weight less the payable one, which is never negative.
+  once as the contract says, and any other deducts nothing. No deduction is negative or more than
+  its basis. The deductions add up to the delivered weight less the payable one, which is never
+  negative.
 - **Nothing is assumed.** A settled lot gives every result that a clause names, in the contract's
-  units. It has no declared result above 100%, and no figure that the contract works out. If a result
-  has a `<`, any true value below that limit would give the same deductions.
+  units. It has no declared result above 100%, and no figure that the contract works out. If a
+  result has a `<`, any true value below that limit would give the same deductions.
 - **A good lot is always settled.** `settle` rejects a lot only if no figures meet the rules in
-  src/settlement/rules.stet. Those refuse a few results with `<` whose figures are in fact certain, as
-  NOTES.md says. Working out the figures can't crash, short of running out of memory or stack, or
+  src/settlement/rules.stet. Those refuse a few results with `<` whose figures are in fact certain,
+  as NOTES.md says. Working out the figures can't crash, short of running out of memory or stack, or
   meeting a percentage with about 2^56 decimal places.
-- **A sheet's lots stand alone.** Each has just the numbers in its cells, and is listed once, with the
-  figures that it would get alone or with none. No name is paid twice, and nor is one that's empty or
-  has `total` in it. The totals are exact, and add up across as well as down.
+- **A sheet's lots stand alone.** Each has just the numbers in its cells, and is listed once, with
+  the figures that it would get alone or with none. No name is paid twice, and nor is one that's
+  empty or has `total` in it. The totals are exact, and add up across as well as down.
 - **The tables' cells hold the settled figures,** and a command that's rejected as a whole prints
   nothing on standard output.
 
@@ -223,14 +227,15 @@ The rest is only tested.
 - **Most of reading a contract or a lot** is only tested. That includes rejecting a deduction that
   states no basis, the precedence of operators, and reading a `<` as a sheet does.
 - So are **splitting a sheet into cells and finding its columns,** accepting every good cell, and
-  every reason for rejecting a whole sheet. The proofs take each column to be in the contract's unit,
-  and don't show that no lot is lost or changed between being read and being settled.
-- So is **turning the tables into text,** with their rows, quotes, headings and count of settled lots.
-  That includes the note on rounding, and the explanation beside each figure, with its rate and any `<`.
+  every reason for rejecting a whole sheet. The proofs take each column to be in the contract's
+  unit, and don't show that no lot is lost or changed between being read and being settled.
+- So is **turning the tables into text,** with their rows, quotes, headings and count of settled
+  lots. That includes the note on rounding, and the explanation beside each figure, with its rate
+  and any `<`.
 - So are **the messages and the exit codes,** and that reading, checking and printing never crash.
 
 The tests use examples and damaged files, and compare the program with a plain model on thousands of
-drawn contracts, lots and sheets. Python checks every figure for a contract of 3,000 clauses, and for
-a sheet of 100,000 lots. `stet prove` runs the proofs, and `stet test --scripts` runs the tests.
+drawn contracts, lots and sheets. Python checks every figure for a contract of 3,000 clauses, and
+for a sheet of 100,000 lots. `stet prove` runs the proofs, and `stet test --scripts` runs the tests.
 
 NOTES.md has the finer rules.
