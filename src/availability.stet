@@ -59,8 +59,13 @@ fn problems_with_figures(checked: CheckedContract, lot: Lot) -> List<Problem> {
   claim result.is_empty() == gives_no_figure(lot, checked.contract)
 
   var found = List<Problem>()
-  for name, _ in lot.results {
-    if names.problem_with_giving(name, checked, "the lot") is some(problem) { found.push(problem) }
+  for name, line in checked.worked_out {
+    invariant found.is_empty()
+      == every given, _ in lot.results { _rest.has(given) or not checked.worked_out.has(given) }
+
+    if lot.results.has(name) {
+      found.push(Problem { line, message: names.refusal_to_give(name, "the lot") })
+    }
   }
 
   found

@@ -11,10 +11,18 @@ import ./soundness {
 }
 
 // Only `check` makes one of these, so a contract can't be settled unchecked.
-// `index` gives the position of each name's definition.
-pub type CheckedContract { pub readonly contract: Contract, pub readonly index: Map<Text, Int> }
+// `index` gives the position of each name's definition, and `worked_out` has the names that a lot
+// can't give, with their lines.
+pub type CheckedContract {
+  pub readonly contract: Contract,
+  pub readonly index: Map<Text, Int>,
+  pub readonly worked_out: Map<Text, Int?>,
+}
   claim is_index_of(@index, @contract.definitions)
   claim is_sound(@contract.definitions)
+  claim every name: Text {
+    @worked_out.has(name) == names.is_worked_out(name, @contract)
+  }
 
   // No name has two meanings.
   claim every at, definition in @contract.definitions {
@@ -60,7 +68,8 @@ pub fn check(take contract: Contract) -> CheckedContract {
 
   if not problems.is_empty() { fail Rejected { problems } }
 
-  CheckedContract { contract, index: first_index }
+  worked_out = names.worked_out_by(contract)
+  CheckedContract { contract, index: first_index, worked_out }
 }
 
 fn Scope.check_definition(self, definition: Definition) {

@@ -16,9 +16,7 @@ pub fn read(headings: Row, checked: CheckedContract) -> Layout {
   var messages = List<Text>(), lot_columns = List<Int>(), columns = Map<Text, Column>()
   for at, heading in headings.cells {
     (name, given_unit) = name_and_unit(heading)
-    if names.problem_with_giving(name, checked, "the sheet") is some(problem) {
-      messages.push(problem.message)
-    }
+    if checked.worked_out.has(name) { messages.push(names.refusal_to_give(name, "the sheet")) }
 
     if heading == lot_heading {
       lot_columns.push(at)

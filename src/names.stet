@@ -1,7 +1,5 @@
 // The names that have a meaning of their own in a contract, a lot, a sheet or the output.
-import ./checks { CheckedContract }
 import ./contract { Contract }
-import ./problem { Problem }
 
 // The two weights that are built in, which no contract can define.
 pub const delivered_name = "delivered"
@@ -23,17 +21,20 @@ pub spec fn is_worked_out(name: Str, contract: Contract) -> Bool {
   }
 }
 
-// Neither a lot nor a sheet may give a name that's worked out, and `giver` says which of them has
-// given this one. The problem points to the contract's line that defines the name.
-pub fn problem_with_giving(name: Str, checked: CheckedContract, giver: Str) -> Problem? {
-  claim (result is not none) == is_worked_out(name, checked.contract)
+// Each name comes with the line that defines it, if one does.
+pub fn worked_out_by(contract: Contract) -> Map<Text, Int?> {
+  claim every name: Text { result.has(name) == is_worked_out(name, contract) }
 
-  var line: Int? = none
-  if name != payable_name {
-    definition = checked.contract.definitions[try checked.index.get(name)]
-    if definition.meaning is :lab_result(_) { return none }
-    line = definition.line
+  var lines = Map<Text, Int?>()
+  lines[payable_name] = none
+  for definition in contract.definitions {
+    if definition.meaning is not :lab_result(_) { lines[definition.name] = definition.line }
   }
 
-  Problem { line, message: "'{name}' is worked out by the contract, so {giver} can't give it" }
+  lines
+}
+
+// Neither a lot nor a sheet may give a name that's worked out. `giver` says which of them did.
+pub fn refusal_to_give(name: Str, giver: Str) -> Text {
+  "'{name}' is worked out by the contract, so {giver} can't give it"
 }
