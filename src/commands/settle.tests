@@ -42,6 +42,98 @@ test "the statement is in the contract's unit" with scenarios {
   })
 }
 
+test "weights have the delivered weight's places, if it has more than the step" with scenarios {
+  terms = """
+    round to 0.5 kg half_up
+    result moisture in %
+    deduct drying = moisture - 12% of delivered when moisture > 12%
+    """
+  stdout = """
+                    deducted kg  weight kg
+    delivered                     4000.125
+    drying               60.000             1.5% of delivered, as moisture 13.5% is above 12%
+    total deducted       60.000
+    payable                       3940.125
+
+    Each deduction is rounded to a multiple of 0.5 kg, to the nearest, with halves going up.
+
+    """
+  with_tool(() => {
+    write_file("contract", terms)
+    write_file("lot", "delivered = 4000.125 kg\nmoisture = 13.5%\n")
+    expect run_command("settle contract lot") == CommandResult { stdout }
+  })
+}
+
+test "weights have the step's places, if it has more than the delivered weight" with scenarios {
+  terms = """
+    round to 0.001 kg half_up
+    result moisture in %
+    deduct drying = moisture - 12% of delivered when moisture > 12%
+    """
+  stdout = """
+                    deducted kg  weight kg
+    delivered                     4000.500
+    drying               60.008             1.5% of delivered, as moisture 13.5% is above 12%
+    total deducted       60.008
+    payable                       3940.492
+
+    Each deduction is rounded to a multiple of 0.001 kg, to the nearest, with halves going up.
+
+    """
+  with_tool(() => {
+    write_file("contract", terms)
+    write_file("lot", "delivered = 4000.5 kg\nmoisture = 13.5%\n")
+    expect run_command("settle contract lot") == CommandResult { stdout }
+  })
+}
+
+test "a rate that's exact to four places of a percent has no 'about'" with scenarios {
+  terms = """
+    round to 1 kg half_up
+    result moisture in %
+    deduct drying = moisture - 12% of delivered when moisture > 12%
+    """
+  stdout = """
+                    deducted kg  weight kg
+    delivered                        10000
+    drying                  123             1.2345% of delivered, as moisture 13.2345% is above 12%
+    total deducted          123
+    payable                           9877
+
+    Each deduction is rounded to a multiple of 1 kg, to the nearest, with halves going up.
+
+    """
+  with_tool(() => {
+    write_file("contract", terms)
+    write_file("lot", "delivered = 10000 kg\nmoisture = 13.2345%\n")
+    expect run_command("settle contract lot") == CommandResult { stdout }
+  })
+}
+
+test "a longer rate is shown rounded, after 'about', and deducts its exact share" with scenarios {
+  terms = """
+    round to 0.01 kg half_up
+    result moisture in %
+    deduct drying = (moisture - 12%) / 3 of delivered when moisture > 12%
+    """
+  stdout = """
+                    deducted kg   weight kg
+    delivered                    1000000.00
+    drying              6666.67              about 0.6667% of delivered, as moisture 14% is above 12%
+    total deducted      6666.67
+    payable                       993333.33
+
+    Each deduction is rounded to a multiple of 0.01 kg, to the nearest, with halves going up.
+
+    """
+  with_tool(() => {
+    write_file("contract", terms)
+    write_file("lot", "delivered = 1000000 kg\nmoisture = 14%\n")
+    expect run_command("settle contract lot") == CommandResult { stdout }
+  })
+}
+
 test "a clause's conditions are all shown if they hold, and otherwise the first that doesn't"
     with scenarios {
   with_tool(() => {
