@@ -93,6 +93,12 @@
 - Lots' names are compared after their spaces are dropped, and are case-sensitive. `statement` takes
   NAME exactly as `batch` lists it, without the quotes.
 
+### What's printed
+- A weight's or a step's places are counted as written, so `12500.000` has three.
+- In `batch`'s table, each lot has the places that its statement would. The totals have the most of
+  any settled lot, or the step's if no lot is settled.
+- The rate that's shown is rounded with halves going up, whatever the contract's mode.
+
 ### The order of problems
 - Problems are reported in stages: the contract's syntax, its names and clauses, the lot's syntax,
   the lot's fit to the contract, and the arithmetic. Only the first stage that finds any is

@@ -58,6 +58,11 @@ payable                       12151.78
 Each deduction is rounded to a multiple of 0.01 kg, to the nearest, with halves going up.
 ```
 
+Weights are printed with as many places as the delivered weight or the rounding step has, whichever
+is more. So if this lot weighed `12500.125 kg`, its cleaning would be shown as `137.500`, though
+it's still rounded to 0.01 kg. A rate is shown to four places of a percent, without trailing zeros,
+and after "about" if that's inexact. The deduction always uses the exact rate.
+
 If you take `moisture` out of the lot, it prints no figures, and gives its reasons on standard
 error:
 
