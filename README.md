@@ -192,6 +192,16 @@ Any words in parentheses at a heading's end count as its unit. So an extra colum
   Every other quoted cell is read as one, such as an address on two lines. So marks with other text
   beside them, as in `" same`, can still hide a lot.
 
+## Mistakes that aren't caught
+Each of these gives no warning, and exits with 0.
+
+- **A sheet that's cut short inside its last number** is settled on what's left. A moisture of
+  `13.5` that's cut to `1` loses its drying deduction.
+- **A percentage that's saved as a fraction** is taken as written. `0.135` under `moisture (%)` is
+  0.135%, and deducts nothing.
+- **A point is always a decimal point.** `12.500` is twelve and a half, and never thousands.
+- **A lot's quoted name may have line breaks,** which add lines to the top of its statement.
+
 ## Exit codes
 | Code | Meaning |
 |-|-|
