@@ -52,7 +52,8 @@
   `100 - moisture` and `min(1 - oil / 2.0, 3%)` do.
 - A whole rate has to be a percentage or a ratio, so `1 / 3` passes and
   `min((moisture - 12%) / 88%, 3)` doesn't. `0` and `1 - oil / 2.0` have to be written `0%` and
-  `100% - oil / 2.0`.
+  `100% - oil / 2.0`. A bare result in g/100g is a plain number too. `check` and `settle` both
+  reject a plain rate, at its clause's line.
 - Whether a clause can apply is judged for each result by itself, so
   `stones > 60% and moisture > 60%` passes. If several results fail, the message has the first that
   the clause's conditions name.
@@ -60,10 +61,13 @@
   rejected.
 
 ### Settling a lot
+- One rejected deduction rejects the whole lot.
 - A clause needs its basis and every lab result that it names, even when it deducts nothing. A lot
   may lack the results that no clause names.
-- The limit of 100% holds for a result that's declared in `%` even if no clause names it. Results in
-  other units, undeclared results and thresholds have no such limit.
+- A lot that gives `payable`, or the name of one of the contract's weights or deductions, is
+  rejected, whatever the value and unit.
+- The limit of 100% holds for a result that's declared in `%` even if no clause names it. Exactly
+  100% passes. Results in other units, undeclared results and thresholds have no such limit.
 - A rate is only evaluated if its clause applies. The whole lot is then rejected if the rate divides
   by zero, is above 100% or is negative, so there are no premiums.
 - A deduction above its basis, or a total above the delivered weight, rejects the lot and is never
@@ -82,6 +86,7 @@
 - The spaces that are ignored around a cell's text include tabs, line breaks and no-break spaces
   inside its quotes, and spaces and tabs outside them. Empty rows may come before the headings, and
   have any number of cells.
+- Each row after the headings is one lot, unless it's empty.
 - A quote inside an unquoted cell is broken quoting, in any column. So is a no-break space outside a
   cell's quotes, or a lone CR outside quotes. In looking for ditto marks, a lone CR counts as a line
   break, since it could hide a lot too.

@@ -79,7 +79,8 @@ and `statement` prints the statement for one lot of a sheet.
     tmp/allowance statement examples/pepper.contract examples/pepper.csv K-1
 
 ## Writing a contract
-A contract has four kinds of line, and a name has to be defined above the lines that use it.
+A contract has four kinds of line, and none can run on to a second line. A name has to be defined
+above the lines that use it.
 
 | Line | Meaning |
 |-|-|
@@ -120,7 +121,8 @@ as in `1 000`.
 
 ### A result below the lab's limit
 Write it as the certificate does, as in `foreign_matter = <0.1%` or `aflatoxin = < 2 ppb`, and the
-statement keeps the `<`. The number can't be zero, and the delivered weight can't have a `<`.
+statement keeps the `<`. The result may be in any unit, and spaces may follow the `<`. The number
+can't be zero, and the delivered weight can't have a `<`.
 
 Such a result may be anything from zero up to its limit, and no one value stands in for it. So the
 lot is rejected if that leaves it open whether a clause applies, or at what rate. The pepper
@@ -159,7 +161,7 @@ spreadsheet would run as a formula. Standard error gives each rejected lot's lin
 
 `statement CONTRACT SHEET NAME` prints the line `Lot NAME`, an empty line, and then what `settle`
 would print for that lot. It gives no figures if `batch` would reject that lot or the whole sheet.
-Put `--` before a name that's `-h` or `--help`.
+Put `--` before a name that's `-h`, `--help` or `--`.
 
 ### Headings and cells
 The headings may be in any order. `lot` holds the names, `delivered` and the declared results each
@@ -172,7 +174,8 @@ Any words in parentheses at a heading's end count as its unit. So an extra colum
 
 ### What's rejected
 - **A lot is rejected** if `settle` would reject it, if its weight or a declared result is
-  unreadable, or if its name is empty or is another row's too.
+  unreadable, or if its name is empty or is another row's too. Every other lot is settled, unless
+  it's taken for a sum row or the whole sheet is rejected.
 - **A sum row is rejected** if its name has `total` anywhere in it, in any letter case, as
   `Subtotal` and `Hill Estate Total` do. So is a real lot with such a name. A sum row under another
   name, such as `Sum`, is taken for a lot, and is paid.
