@@ -220,30 +220,39 @@ These rules are proved for every contract and lot, as they were read. The proofs
 of Stet's own libraries.
 
 - **A contract passes if, and only if, it's sound.** Each name has one meaning, and each basis is
-  the delivered weight or a weight defined above it. Each threshold is in its result's unit, each
-  clause can apply, and no deduction comes off a weight twice. No rate is a plain number, or mixes
-  one with a percentage. src/soundness.stet has the full rules.
+  the delivered weight or a weight defined above it. Every other name is defined above its use, as
+  the right kind of thing. Each threshold is in its result's unit, each clause can apply, and no
+  deduction comes off a weight twice. No rate is a plain number, or mixes one with a percentage, so
+  each has a division or something in `%`. src/soundness.stet has the full rules.
 - **The figures are right.** A clause that applies deducts its exact rate times its basis, rounded
   once as the contract says, and any other deducts nothing. No deduction is negative or more than
   its basis. The deductions add up to the delivered weight less the payable one, which is never
-  negative.
+  negative. Each named weight is the weight that it starts from, less the deductions that it lists.
+  It lies between the payable weight and the delivered one, so a basis is never negative.
 - **Nothing is assumed.** A settled lot gives every result that a clause names, in the contract's
   units. It has no declared result above 100%, and no figure that the contract works out. If a
   result has a `<`, any true value below that limit would give the same deductions.
 - **A good lot is always settled.** `settle` rejects a lot only if no figures meet the rules in
   src/settlement/rules.stet. Those refuse a few results with `<` whose figures are in fact certain,
-  as NOTES.md says. Working out the figures can't crash, short of running out of memory or stack, or
-  meeting a percentage with about 2^56 decimal places.
-- **A sheet's lots stand alone.** Each has just the numbers in its cells, and is listed once, with
-  the figures that it would get alone or with none. No name is paid twice, and nor is one that's
-  empty or has `total` in it. The totals are exact, and add up across as well as down.
-- **The tables' cells hold the settled figures,** and a command that's rejected as a whole prints
-  nothing on standard output.
+  as NOTES.md says. Only one set of figures can meet them. A lot with no other fault is paid in full
+  if each clause has a condition that fails, for every value below any `<`. Working out the figures
+  can't crash, short of running out of memory or stack, or meeting a percentage with about 2^56
+  decimal places.
+- **A sheet's lots stand alone.** Each has just the numbers in its cells, and a result is a limit
+  if, and only if, its cell begins with `<`. Each lot is listed once, in order and under its own
+  name, with the figures that it would get alone or with none. No name is paid twice, and nor is one
+  that's empty or has `total` in it. The totals are exact, and add up across as well as down.
+- **The tables' cells hold the settled figures.** Each deduction and named weight has a row under
+  its own name in a statement, and a column in `batch`'s table, both in the contract's order.
+- **Nothing joins them on standard output.** `settle` prints just the statement there, `statement`
+  just the lot's name and statement, and `batch` just its table. A command that's rejected as a
+  whole prints nothing there.
 
 The rest is only tested.
 
 - **Most of reading a contract or a lot** is only tested. That includes rejecting a deduction that
-  states no basis, the precedence of operators, and reading a `<` as a sheet does.
+  states no basis, the precedence of operators, and reading a `<` as a sheet does. Two parts are
+  proved: digits are read as the number that they spell, and every operator has its operands.
 - So are **splitting a sheet into cells and finding its columns,** accepting every good cell, and
   every reason for rejecting a whole sheet. The proofs take each column to be in the contract's
   unit, and don't show that no lot is lost or changed between being read and being settled.
